@@ -1,0 +1,152 @@
+// Reads an Avro schema, which is JSON, into a Layout.
+import json { Node }
+import ./layouts { Field, Layout, Name, Shape, Symbols, Type, TypeId }
+import ./primitives { Primitive }
+
+pub data InvalidSchema { reason: Text }
+
+// Each nested record takes three levels of JSON, so this is as deep as the JSON reader goes.
+const json_options = json.Options { max_depth: 10_000 }
+
+pub fn parse(schema: Str) -> Layout {
+  var parser = Parser {}
+  root = parser.add_schema(schema)
+  Layout { types: parser.types, root }
+}
+
+type Parser { types: List<Type> = [], ids_by_name: Map<Text, TypeId> = Map() }
+
+fn Parser.add_schema(edit self, schema: Str) -> TypeId {
+  {
+    document = json.parse_with(schema, json_options)
+    @add_type(document.root(), "")
+  } catch json.Error(e) {
+    fail InvalidSchema { reason: "{e}" }
+  }
+}
+
+fn Parser.add(edit self, take shape: Shape, take logical: Text? = none) -> TypeId {
+  @types.push(Type { shape, logical })
+  @types.size - 1
+}
+
+fn Parser.add_type(edit self, node: Node, namespace: Str) -> TypeId {
+  match node.value() {
+    :text(name) => @type_named(name, namespace, none)
+    :list(_) => @add_union(node, namespace)
+    else => match node.at("type").text() {
+      "array" => @add(:array(@add_type(node.at("items"), namespace)))
+      "map" => @add(:map(@add_type(node.at("values"), namespace)))
+      "record" | "error" => @add_record(node, read_name(node, namespace))
+      "enum" => {
+        name = read_name(node, namespace)
+        @define(name, :enum(name, read_symbols(node)))
+      }
+      "fixed" => {
+        name = read_name(node, namespace)
+        @define(name, :fixed(name, node.at("size").int(min: 0)), read_logical_type(node))
+      }
+      name => @type_named(name, namespace, read_logical_type(node))
+    }
+  }
+}
+
+fn Parser.type_named(edit self, name: Str, namespace: Str, take logical: Text?) -> TypeId {
+  if Primitive.from_name(name) is some(primitive) { return @add(:primitive(primitive), logical) }
+
+  // As in Avro's own parser, a short name may also mean a type that has no namespace.
+  @ids_by_name.get(qualify(name, namespace))
+    else @ids_by_name.get(name)
+    else fail InvalidSchema { reason: "the type {name} isn't defined" }
+}
+
+fn Parser.define(edit self, name: Name, take shape: Shape, take logical: Text? = none) -> TypeId {
+  if @ids_by_name.has(name.full) {
+    fail InvalidSchema { reason: "the type {name.full} is defined twice" }
+  }
+
+  id = @add(shape, logical)
+  @ids_by_name[name.full] = id
+  id
+}
+
+fn Parser.add_union(edit self, node: Node, namespace: Str) -> TypeId {
+  var branches = Map<Text, TypeId>()
+  for item in node.items() {
+    id = @add_type(item, namespace)
+    if @types[id].shape is :union(_) { fail InvalidSchema { reason: "a union holds a union" } }
+    tag = @types[id].shape.tag()
+    if branches.has(tag) { fail InvalidSchema { reason: "a union has {tag} twice" } }
+    branches[tag] = id
+  }
+
+  @add(:union(branches))
+}
+
+fn Parser.add_record(edit self, node: Node, name: Name) -> TypeId {
+  // The record is defined before its fields are read, so that they can refer to it.
+  id = @define(name, :record(name, Map()))
+  var fields = Map<Text, Field>()
+  for field in node.at("fields").items() {
+    field_name = field.at("name").text(min: 1)
+    if fields.has(field_name) {
+      fail InvalidSchema { reason: "{name.full} has the field {field_name} twice" }
+    }
+
+    type_id = @add_type(field.at("type"), namespace_of(name.full))
+    has_default = @is_value_of(field.at("default"), type_id)
+    fields[field_name] = Field { type_id, aliases: read_aliases(field), has_default }
+  }
+
+  @types[id].shape = :record(name, fields)
+  id
+}
+
+// Registries accept a default of the wrong type, such as null for an int, but a reader can't use
+// one. This doesn't look inside a list or an object.
+fn Parser.is_value_of(self, node: Node, id: TypeId) -> Bool {
+  match @types[id].shape {
+    :primitive(:null) => node.value() is :null
+    :primitive(:boolean) => node.value() is :bool(_)
+    :primitive(:int) => node.as_int() is some(n) and i32.of(n) is not none
+    :primitive(:long) => node.as_int() is not none
+    :primitive(:float | :double) =>
+      node.value() is :number(_) | :text("NaN" | "Infinity" | "-Infinity")
+    :primitive(:string | :bytes) | :fixed(_, _) => node.value() is :text(_)
+    :enum(_, symbols) => node.as_text() is some(symbol) and symbols.names.has(symbol)
+    :array(_) => node.value() is :list(_)
+    :map(_) | :record(_, _) => node.value() is :object(_)
+    :union(branches) => branches.any((_, branch) => @is_value_of(node, branch))
+  }
+}
+
+fn read_name(node: Node, enclosing_namespace: Str) -> Name {
+  namespace = node.at("namespace").opt_text() else enclosing_namespace
+  full = qualify(node.at("name").text(min: 1), namespace)
+  Name { full, aliases: read_aliases(node).map(alias => qualify(alias, namespace_of(full))) }
+}
+
+fn read_aliases(node: Node) -> List<Text> {
+  node.at("aliases").opt_list(f: alias => alias.text()) else []
+}
+
+fn read_symbols(node: Node) -> Symbols {
+  names = Set.of(node.at("symbols").list(f: symbol => symbol.text()))
+  has_default = node.at("default").as_text() is some(symbol) and names.has(symbol)
+  Symbols { names, has_default }
+}
+
+fn read_logical_type(node: Node) -> Text? {
+  name = try node.at("logicalType").opt_text()
+  if name != "decimal" { return name }
+  "decimal({node.at("precision").int()}, {node.at("scale").opt_int() else 0})"
+}
+
+fn qualify(name: Str, namespace: Str) -> Text {
+  if name.has('.') or namespace.is_empty() { name.trim_prefix(".") } else { "{namespace}.{name}" }
+}
+
+fn namespace_of(full_name: Str) -> Str {
+  (namespace, name) = full_name.cut_last('.')
+  if name is none { "" } else { namespace }
+}
