@@ -1,0 +1,143 @@
+// Decides whether a reader of one layout can read all data that was written with another, by
+// Avro's rules for schema resolution.
+import ./layouts { Field, Layout, Name, Shape, Symbols, Type, TypeId }
+import ./primitives { widens }
+
+// `place` is a field, such as "shop.Order.total". "[]" after it means its items, and "{}" its
+// values.
+pub data Problem { place: Text, cause: Cause }
+
+pub type Cause =
+  | type_change(written: Text, wanted: Text)
+  | missing_field(wanted: Text)
+  | unknown_symbol(Text)
+
+// Returns all that would stop `reader` from reading what `writer` wrote. A problem inside a record
+// is returned once, however many fields hold that record.
+pub fn find_problems(reader: Layout, writer: Layout) -> List<Problem> {
+  var problems = List<Problem>(), seen_records = Set<(TypeId, TypeId)>()
+  var pending = Deque<Meeting>()
+  pending.push_back(Meeting { place: "(top level)", wanted: reader.root, written: writer.root })
+  while pending.pop_front() is some(meeting) {
+    // Every cycle passes through a record, so this is what ends the loop.
+    are_records = reader.types[meeting.wanted].shape is :record(_, _)
+      and writer.types[meeting.written].shape is :record(_, _)
+    if are_records and can_stand_for(reader.types[meeting.wanted], writer.types[meeting.written]) {
+      if not seen_records.add((meeting.wanted, meeting.written)) { continue }
+    }
+
+    for finding in compare(reader, writer, meeting) {
+      match finding {
+        :problem(problem) => problems.push(problem)
+        :depends_on(inner) => pending.push_back(inner)
+      }
+    }
+  }
+
+  problems
+}
+
+// A place where the reader wants one of its types, and finds one of the writer's.
+data Meeting { place: Text, wanted: TypeId, written: TypeId }
+type Finding = problem(Problem) | depends_on(Meeting)
+
+// Compares two types, and leaves the types inside them for later.
+fn compare(reader: Layout, writer: Layout, meeting: Meeting) -> List<Finding> {
+  place = meeting.place
+  wanted = reader.types[meeting.wanted]
+  written = writer.types[meeting.written]
+  match (wanted.shape, written.shape) {
+    (:union(_), :union(branches)) => branches.map(
+      (tag, id) => choose_branch(reader, writer, Meeting { ..meeting, written: id }, tag)
+    )
+    (:union(_), _) => [choose_branch(reader, writer, meeting, written.shape.tag())]
+    (_, :union(branches)) =>
+      branches.map((_, id) => :depends_on(Meeting { ..meeting, written: id }))
+    _ if not can_stand_for(wanted, written) => [type_change(place, wanted, written)]
+    (:array(wanted_items), :array(written_items)) => [
+      :depends_on(Meeting { place: "{place}[]", wanted: wanted_items, written: written_items }),
+    ]
+    (:map(wanted_values), :map(written_values)) => [
+      :depends_on(Meeting { place: "{place}\{\}", wanted: wanted_values, written: written_values }),
+    ]
+    (:record(name, wanted_fields), :record(_, written_fields)) => wanted_fields.filter_map(
+      (field_name, field) => {
+        compare_field(
+          reader,
+          "{name.full}.{field_name}",
+          field,
+          source_of(field_name, field, written_fields),
+        )
+      }
+    )
+    (:enum(_, wanted_symbols), :enum(_, written_symbols)) => unknown_symbols(
+      wanted_symbols, written_symbols,
+    ).map(symbol => :problem(Problem { place, cause: :unknown_symbol(symbol) }))
+    else => []
+  }
+}
+
+// A logical type has to stay the same, or milliseconds could be read as microseconds.
+fn can_stand_for(wanted: Type, written: Type) -> Bool {
+  shapes_match(wanted.shape, written.shape) and wanted.logical == written.logical
+}
+
+fn shapes_match(wanted: Shape, written: Shape) -> Bool {
+  match (wanted, written) {
+    (:primitive(to), :primitive(from)) => from == to or widens(from, to)
+    (:array(_), :array(_)) | (:map(_), :map(_)) => true
+    (:record(to, _), :record(from, _)) | (:enum(to, _), :enum(from, _)) => names_match(to, from)
+    (:fixed(to, to_size), :fixed(from, from_size)) => names_match(to, from) and to_size == from_size
+    else => false
+  }
+}
+
+fn names_match(wanted: Name, written: Name) -> Bool {
+  wanted.unqualified() == written.unqualified() or wanted.aliases.has(written.full)
+}
+
+// The reader's union takes a value by the branch that has its tag, or else the first that matches.
+fn choose_branch(reader: Layout, writer: Layout, meeting: Meeting, tag: Str) -> Finding {
+  wanted = reader.types[meeting.wanted]
+  written = writer.types[meeting.written]
+  :union(branches) = wanted.shape else panic("only a union has branches")
+  branch = branches.get(tag)
+    else branches.values().first_where(id => shapes_match(reader.types[id].shape, written.shape))
+    else return type_change(meeting.place, wanted, written)
+  :depends_on(Meeting { ..meeting, wanted: branch })
+}
+
+// Returns the type of the writer's field that fills this field of the reader's.
+fn source_of(name: Str, field: Field, written: Map<Text, Field>) -> TypeId? {
+  if written.get(name) is some(same) { return same.type_id }
+  alias = try field.aliases.first_where(alias => written.has(alias))
+  written[alias].type_id
+}
+
+fn compare_field(reader: Layout, place: Str, field: Field, source: TypeId?) -> Finding? {
+  if source is some(written) {
+    return :depends_on(Meeting { place, wanted: field.type_id, written })
+  }
+
+  if field.has_default { return none }
+  :problem(Problem { place, cause: :missing_field(reader.types[field.type_id].describe()) })
+}
+
+fn unknown_symbols(wanted: Symbols, written: Symbols) -> List<Text> {
+  if wanted.has_default { return [] }
+  written.names.keys().filter(symbol => not wanted.names.has(symbol))
+}
+
+fn type_change(place: Str, wanted: Type, written: Type) -> Finding {
+  :problem(Problem { place, cause: :type_change(written.describe(), wanted.describe()) })
+}
+
+pub fn Problem.describe(self) -> Text {
+  cause = match @cause {
+    :type_change(written, wanted) => "written as {written}, but read as {wanted}"
+    :missing_field(wanted) => "not written, but read as {wanted} with no default"
+    :unknown_symbol(symbol) => "the symbol {symbol} may be written, but can't be read"
+  }
+
+  "{@place}: {cause}"
+}

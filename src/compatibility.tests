@@ -1,0 +1,113 @@
+import ./avro
+import ./schemas { array, enum, field, int, long, map, null, plus, record, string, union }
+
+fn problems(reader: Str, writer: Str) -> List<Text> {
+  find_problems(avro.parse(reader), avro.parse(writer)).map(problem => problem.describe())
+}
+
+test "a widening is accepted one way, and names its field the other way" {
+  narrow = record("Order", [field("totals", map(array(int)))])
+  wide = record("Order", [field("totals", map(array(long)))])
+  expect problems(reader: wide, writer: narrow) == []
+  expect problems(reader: narrow, writer: wide)
+    == ["Order.totals\{\}[]: written as long, but read as int"]
+  expect problems(reader: string, writer: `"bytes"`)
+    == ["(top level): written as bytes, but read as string"]
+}
+
+test "a reader's extra field needs a default, and a writer's is skipped" {
+  bare = record("Order", [])
+  required = record("Order", [field("id", int)])
+  expect problems(reader: bare, writer: required) == []
+  expect problems(reader: required, writer: bare)
+    == ["Order.id: not written, but read as int with no default"]
+  expect problems(reader: record("Order", [plus(field("id", int), "default", "0")]), writer: bare)
+    == []
+}
+
+test "a default doesn't excuse a type change" {
+  reader = record("Order", [plus(field("id", int), "default", "0")])
+  expect problems(reader, record("Order", [field("id", string)]))
+    == ["Order.id: written as string, but read as int"]
+}
+
+test "only the reader's aliases follow a rename" {
+  before = record("a.Order", [field("id", int)])
+  after =
+    plus(record("a.Sale", [plus(field("key", int), "aliases", `["id"]`)]), "aliases", `["Order"]`)
+  expect problems(reader: after, writer: before) == []
+  expect problems(reader: before, writer: after)
+    == ["(top level): written as record a.Sale, but read as record a.Order"]
+  expect problems(reader: record("b.Order", []), writer: before) == []
+}
+
+test "each branch that may be written has to be readable" {
+  expect problems(reader: union([null, long]), writer: int) == []
+  expect problems(reader: long, writer: union([int, long])) == []
+  expect problems(reader: int, writer: union([null, int]))
+    == ["(top level): written as null, but read as int"]
+  expect problems(reader: union([null, int]), writer: union([null, long]))
+    == ["(top level): written as long, but read as union [null, int]"]
+}
+
+test "a union with two records of one short name is compatible with itself" {
+  both = union([record("a.R", [field("x", int)]), record("b.R", [field("y", string)])])
+  expect problems(both, both) == []
+}
+
+test "a new symbol needs the reader's enum to have a default" {
+  small = enum("Size", ["S"])
+  large = enum("Size", ["L", "S"])
+  expect problems(reader: large, writer: small) == []
+  expect problems(reader: small, writer: large)
+    == ["(top level): the symbol L may be written, but can't be read"]
+  expect problems(reader: plus(small, "default", `"S"`), writer: large) == []
+  expect problems(reader: plus(small, "default", `"XL"`), writer: large).size == 1
+}
+
+test "a size or a logical type can't change" {
+  fixed = `{"type": "fixed", "name": "Id"}`
+  expect problems(plus(fixed, "size", "16"), plus(fixed, "size", "8"))
+    == ["(top level): written as fixed Id of 8 bytes, but read as fixed Id of 16 bytes"]
+
+  millis = `{"type": "long", "logicalType": "timestamp-millis"}`
+  expect problems(millis.replace("millis", "micros"), millis)
+    == ["(top level): written as long (timestamp-millis), but read as long (timestamp-micros)"]
+  expect problems(union([null, millis]), each(int, long)).size == 1
+
+  cents = `{"type": "bytes", "logicalType": "decimal", "precision": 9, "scale": 2}`
+  expect problems(cents, cents) == []
+  expect problems(cents.replace("2", "3"), cents).size == 1
+}
+
+fn tree_of(value: Str) -> Text {
+  record("Tree", [
+    field("value", value),
+    field("left", union([null, `"Tree"`])),
+    field("rest", array(`"Tree"`)),
+  ])
+}
+
+test "a problem in a record that contains itself is reported once" {
+  expect problems(reader: tree_of(long), writer: tree_of(int)) == []
+  expect problems(reader: tree_of(int), writer: tree_of(long))
+    == ["Tree.value: written as long, but read as int"]
+}
+
+test "each field whose record was swapped for another is named" {
+  reader = record("R", [field("a", record("X", [])), field("b", `"X"`)])
+  expect problems(reader, reader.replace("X", "Y")) == [
+    "R.a: written as record Y, but read as record X",
+    "R.b: written as record Y, but read as record X",
+  ]
+}
+
+fn doubling(levels: Int, leaf: Str) -> Text {
+  if levels == 0 { return record("R0", [field("leaf", leaf)]) }
+  record("R{levels}", [field("a", doubling(levels - 1, leaf)), field("b", "\"R{levels - 1}\"")])
+}
+
+test "a record that's reached by 2^60 paths is compared once" {
+  expect problems(doubling(60, int), doubling(60, long))
+    == ["R0.leaf: written as long, but read as int"]
+}
