@@ -1,0 +1,113 @@
+// Sends requests to the registry, each in its turn, and tries again when that may help.
+import backoff
+import json
+import rate_limit { WindowLimit }
+import system
+import web
+import ./pacing { Replies, Turns }
+
+// With these, a request that keeps failing is given up after about two minutes.
+const max_failures = 8
+const first_delay = 1s
+const max_delay = 5m
+
+// The registry's error codes for a subject and a version that don't exist.
+const not_found_codes = [40401, 40402]
+
+// Without `:once`, the client would resend a GET whose connection had closed, outside any turn.
+// Without `truncate_body`, it would drop the Retry-After of an error whose body broke off.
+const single_get = web.Request { effect: :once, truncate_body: true, max_body: json.max_size }
+
+pub type Failure =
+  | refused(Text)      // This request won't work, but others may.
+  | unavailable(Text)  // Every attempt failed.
+  | locked_out(Text)   // The key isn't accepted, and using it again could get it suspended.
+
+pub type Sender { api: web.Client, limit: WindowLimit, replies: Replies }
+
+pub fn Sender.new(site: web.Site, take auth: web.Auth?, limit: WindowLimit) -> Sender {
+  Sender { api: web.Client { site, auth, timeout: 1m }, limit, replies: Replies.new(limit) }
+}
+
+// Returns none if the registry says that there's no such subject or version. Being throttled isn't
+// a failure, so this waits for as long as that lasts.
+pub fn Sender.get(edit self, path: Url) -> json.Doc? {
+  var failures = 0, throttles = 0
+  loop {
+    sent = @send_in_turn(path)
+    match classify(sent) {
+      :found(document) => return document
+      :not_found => return none
+      :final(failure) => fail failure
+      :throttled => {
+        throttles += 1
+        delay = backoff.delay_after(throttles, first_delay, max_delay)
+
+        // If it doesn't say how long to wait, only a whole period is sure to be enough.
+        pause(max(delay, pause_in(sent) else @limit.per), summary(sent))
+      }
+      :failed(reason) => {
+        failures += 1
+        if failures == max_failures { fail Failure.unavailable(reason) }
+        delay = backoff.delay_after(failures, first_delay, max_delay)
+        pause(max(delay, pause_in(sent) else 0s), reason)
+      }
+    }
+  }
+}
+
+fn Sender.send_in_turn(edit self, path: Url) -> web.SendResult {
+  rate_limit.wait_for_turn(Turns) catch _ {
+    panic("nothing cancels a crawl or gives it a deadline")
+  }
+
+  sent = @api.send(path, single_get)
+  @replies.count()
+
+  // Any response may ask for a pause, even a successful one.
+  if pause_in(sent) is some(duration) { Turns.pause(duration) }
+  sent
+}
+
+fn pause_in(sent: web.SendResult) -> Duration? {
+  :response(response) = sent else return none
+  pacing.requested_pause(response.headers, Clock.now())
+}
+
+fn pause(duration: Duration, reason: Str) {
+  Log.line("{system.unquoted_line(reason)}, so trying again in {duration}")
+  Turns.pause(duration)
+}
+
+type Outcome = found(json.Doc) | not_found | throttled | failed(Text) | final(Failure)
+
+fn classify(sent: web.SendResult) -> Outcome {
+  reason = summary(sent)
+  match (sent.status(), sent) {
+    (some(401 | 403), _) => :final(:locked_out(reason))
+    (some(429), _) => :throttled
+    (some(503), :response(response)) if response.headers.has("retry-after") => :throttled
+    (some(408 | 500..=599), _) => :failed(reason)
+    (some(200), :response(response)) => {
+      document = response.json() catch _ { return :failed("the registry's reply isn't JSON") }
+      :found(document)
+    }
+    (some(404), :response(response)) if says_not_found(response) => :not_found
+    (_, :response(_) | :too_large(_, _) | :invalid(_)) => :final(:refused(reason))
+    (_, :not_sent(cause)) if cause.is_lasting() => :final(:unavailable(reason))
+    else => :failed(reason)
+  }
+}
+
+// A 404 without one of these codes may come from a proxy, and says nothing about the subject.
+fn says_not_found(response: web.Response) -> Bool {
+  document = response.json() catch _ { return false }
+  document.at("error_code").as_int() is some(code) and not_found_codes.has(code)
+}
+
+fn summary(sent: web.SendResult) -> Text {
+  match sent {
+    :response(response) => "the registry answered with status {response.status}"
+    else => "the request failed: {sent.describe()}"
+  }
+}

@@ -1,0 +1,118 @@
+// These tests script the registry's bytes and timing, on a simulated network.
+import client
+import fake_net
+import test_peers { Step, with_peers }
+
+with fake_net, Http = client.new_pool(quiet: true)
+
+const ten_a_second = WindowLimit { n: 10, per: 1s }
+const reply_ms = 20
+
+// The connection stays open, so the next request reuses it.
+fn reply(status: Int, headers: Str = "", body: Str = "7") -> List<Step> {
+  head = "HTTP/1.1 {status} X\r\n{headers}content-length: {body.size}\r\n\r\n"
+  [test_peers.send(reply_ms, head + body)]
+}
+
+fn wait_reply(status: Int, seconds: Int) -> List<Step> {
+  reply(status, "retry-after: {seconds}\r\n")
+}
+
+// `gaps` has the time from each request's arrival to the next one's.
+data Run { results: List<Text>, gaps: List<Duration> }
+
+// Makes `gets` calls, which have to use up the script exactly.
+fn run(script: [List<Step>], gets: Int = 1, limit: WindowLimit = ten_a_second) -> Run {
+  site = web.site("http://registry:80")
+  var arrivals = List<Int>()
+  outcome = with_peers(
+    100h,
+    [test_peers.Server { port: 80 }],
+    [],
+    (event, received) => {
+      if test_peers.read_http_message(edit received) is none { return [] }
+      arrivals.push(event.at_ms)
+      script.get(arrivals.size - 1) else panic("more requests came than the script expects")
+    },
+    () => with Turns = pacing.even_turns(limit) {
+      var sender = Sender.new(site, none, limit)
+      List.filled_by(gets, _ => (sender.get("/subjects")?.json() else "none") catch e { "{e}" })
+    },
+  )
+  expect outcome.unfinished_steps.is_empty() and arrivals.size == script.size
+  Run {
+    results: outcome.result else panic("the calls didn't end"),
+    gaps: List.filled_by(arrivals.size - 1, i => (arrivals[i + 1] - arrivals[i]) * 1ms),
+  }
+}
+
+// Whether the next request came promptly after a pause that began with the reply.
+fn paused_for(gap: Duration, duration: Duration) -> Bool {
+  duration + reply_ms * 1ms <= gap < duration + 100ms
+}
+
+test "a throttled request waits as long as it's told, and is sent again" {
+  seconds = each(30, 172_800)
+  seen = run([wait_reply(each(429, 503), seconds), reply(200)])
+  expect seen.results == ["7"] and paused_for(seen.gaps[0], seconds * 1s)
+}
+
+test "a pause holds the next request, whatever status it came with" {
+  seen = run([wait_reply(each(200, 400, 404), 30), reply(200)], gets: 2)
+  expect paused_for(seen.gaps[0], 30s)
+}
+
+test "a pause is obeyed even if the body after it breaks off" {
+  head = "HTTP/1.1 429 X\r\nretry-after: 30\r\ncontent-length: 99\r\n\r\nslow"
+  seen = run([[test_peers.send(reply_ms, head), Step { action: :close }], reply(200)])
+  expect seen.results == ["7"] and paused_for(seen.gaps[0], 30s)
+}
+
+test "a 429 with no usable delay waits a whole period" {
+  throttle = reply(429, each("", "retry-after: soon\r\n"))
+  seen = run([throttle, reply(200)], limit: WindowLimit { n: 600, per: 1m })
+  expect paused_for(seen.gaps[0], 1m)
+}
+
+test "throttling is outlasted, with longer and longer pauses" {
+  seen = run(List.filled(12, wait_reply(429, 0)) + [reply(200)])
+  expect seen.results == ["7"]
+  expect seen.gaps.map(gap => gap.seconds()) == [1, 2, 4, 8, 16, 32, 64, 128, 256, 300, 300, 300]
+}
+
+test "errors, lost connections, silence and garbage are tried again" {
+  drop = [Step { action: :reset }]
+  seen = run([reply(500), reply(503), drop, [], reply(200, body: "<html>"), reply(200)])
+  expect seen.results == ["7"]
+}
+
+test "a request that keeps failing is given up after eight attempts" {
+  seen = run(List.filled(8, reply(502)))
+  expect seen.results == [`unavailable("the registry answered with status 502")`]
+}
+
+test "a request whose reused connection closes is only sent again in its turn" {
+  limit = WindowLimit { n: 2, per: 1s }
+  seen = run([reply(200), [Step { action: :close }], reply(200)], gets: 2, limit: limit)
+  expect seen.results == ["7", "7"] and seen.gaps[1] >= 500ms
+}
+
+test "retries count toward the limit" {
+  limit = WindowLimit { n: 1, per: 1m }
+  seen = run([reply(500), wait_reply(429, 1), reply(200), reply(200)], gets: 2, limit: limit)
+  expect seen.gaps.all(gap => gap >= 1m)
+}
+
+test "a refusal isn't tried again" {
+  expect run([reply(401)]).results == [`locked_out("the registry answered with status 401")`]
+  expect run([reply(403)]).results == [`locked_out("the registry answered with status 403")`]
+  expect run([reply(302, "location: /elsewhere\r\n")]).results
+    == [`refused("the registry answered with status 302")`]
+}
+
+test "only the registry's own 404 means that something doesn't exist" {
+  expect run([reply(404, body: each(`{"error_code": 40401}`, `{"error_code": 40402}`))]).results
+    == ["none"]
+  expect run([reply(404, body: each(`{"error_code": 404}`, "<html>"))]).results
+    == [`refused("the registry answered with status 404")`]
+}
