@@ -1,0 +1,49 @@
+// Pairs each of a subject's versions with the one before it, and judges the pair.
+import ./compatibility { Problem, find_problems }
+import ./layouts { Layout }
+
+pub type Schema = layout(Layout) | unreadable(reason: Text)
+pub data Version { number: Int, schema: Schema }
+
+pub type Verdict =
+  | decided(backward: List<Problem>, forward: List<Problem>)
+  | undecided(reasons: List<Text>)
+
+pub data Pair { older: Int, newer: Int, verdict: Verdict }
+
+// Only the latest version's layout is kept, since a subject may have thousands.
+pub type History { pub readonly pairs: List<Pair> = [], pub readonly latest: Version? = none }
+
+pub fn History.new() -> History { History {} }
+
+pub fn History.add(edit self, take version: Version) {
+  require if @latest is some(latest) { latest.number < version.number }
+
+  if @latest is some(latest) {
+    @pairs.push(Pair {
+      older: latest.number,
+      newer: version.number,
+      verdict: judge(latest, version),
+    })
+  }
+
+  @latest = version
+}
+
+fn judge(older: Version, newer: Version) -> Verdict {
+  if (older.schema, newer.schema) is (:layout(before), :layout(after)) {
+    backward = find_problems(reader: after, writer: before)
+    forward = find_problems(reader: before, writer: after)
+    return :decided(backward, forward)
+  }
+
+  :undecided([why_unreadable(older), why_unreadable(newer)].filter_map(reason => reason))
+}
+
+fn why_unreadable(version: Version) -> Text? {
+  :unreadable(reason) = version.schema else return none
+  "v{version.number}: {reason}"
+}
+
+// Returns each of the numbers once, from the oldest to the newest.
+pub fn in_order(numbers: [Int]) -> List<Int> { Set.of(numbers).keys().sorted() }

@@ -1,0 +1,23 @@
+import ./avro
+import ./schemas { int, long }
+
+fn readable(number: Int, schema: Str) -> Version {
+  Version { number, schema: :layout(avro.parse(schema)) }
+}
+
+test "backward means that the newer layout reads the older one's data" {
+  expect judge(readable(1, int), readable(2, long)) is :decided([], [_])
+  expect judge(readable(1, long), readable(2, int)) is :decided([_], [])
+}
+
+test "an unreadable version leaves both of its pairs undecided, and isn't bridged" {
+  var history = History.new()
+  history.add(readable(1, int))
+  history.add(Version { number: 2, schema: :unreadable("it's broken") })
+  history.add(readable(5, int))
+  verdict = Verdict.undecided(["v2: it's broken"])
+  expect history.pairs
+    == [Pair { older: 1, newer: 2, verdict }, Pair { older: 2, newer: 5, verdict }]
+}
+
+expect in_order([10, 2, 10, 1, 2]) == [1, 2, 10]
