@@ -1,0 +1,153 @@
+// These tests run the real main against a fake registry, on a simulated network and clock.
+import json
+import server/scenarios {
+  Behavior, CommandResult, FakeResponse, PeerRequest, Peers, checkpoint, peer_address, run_command,
+  set_peer, set_peer_behavior,
+}
+import ./schemas { field, int, long, record, string }
+
+with scenarios
+
+// ## The fake registry
+
+// Every request has to keep to three a second, and to any pause. An empty schema stands for a
+// version that's deleted after it's listed, and a subject with no versions is deleted too.
+shared type FakeRegistry {
+  subjects: Map<Text, List<Text>> = Map(),
+  arrivals: List<Moment> = [],
+  paused_until: Moment = Moment.epoch(),
+  throttled: List<Int> = [],  // which requests get a 429, counting from 1
+  repeated: List<Int> = [],   // which requests for a page get the last page again
+  last_page: Text = "",
+}
+
+FakeRegistry is Peers {
+  fn respond(edit self, request: PeerRequest) -> FakeResponse {
+    expect request.at >= @paused_until
+    if @arrivals.size >= 3 { expect request.at - @arrivals[@arrivals.size - 3] >= 1s }
+    @arrivals.push(request.at)
+    if @throttled.has(@arrivals.size) {
+      @paused_until = request.at + 90s
+      return FakeResponse { status: 429, headers: [("retry-after", "90")] }
+    }
+
+    match request.route {
+      ["GET", "subjects"] => {
+        repeats = @repeated.has(@arrivals.size) and not @last_page.is_empty()
+        if not repeats { @last_page = page(@subjects.keys(), request) }
+        FakeResponse { body: @last_page }
+      }
+      ["GET", "subjects", subject, "versions"] => version_list(@subjects[subject].size)
+      ["GET", "subjects", subject, "versions", digits] => {
+        number = digits.to_int() else panic("a version is a number")
+        stored(number, @subjects[subject][number - 1])
+      }
+      else => FakeResponse { status: 404 }
+    }
+  }
+}
+
+with Peers = FakeRegistry {}
+
+// Each page has three names, and begins one earlier than it should.
+fn page(names: [Text], request: PeerRequest) -> Text {
+  offset = request.query["offset"].to_int() else panic("an offset is a number")
+  json.encode(copy names[(offset - 1).clamp(0, names.size)..].first_items(3))
+}
+
+// The numbers come newest first, and each comes twice.
+fn version_list(count: Int) -> FakeResponse {
+  if count == 0 {
+    return FakeResponse { status: 404, body: `{"error_code": 40401}` }
+  }
+
+  FakeResponse { body: json.encode(List.filled_by(2 * count, i => count - i % count)) }
+}
+
+fn stored(number: Int, schema: Str) -> FakeResponse {
+  if schema.is_empty() {
+    return FakeResponse { status: 404, body: `{"error_code": 40402}` }
+  }
+
+  FakeResponse { body: json.object().int("version", number).text("schema", schema).finish() }
+}
+
+fn with_registry(subjects: [(Text, List<Text>)], scene: fn()) {
+  Peers.subjects = Map.of_pairs(subjects)
+  variables: [Str] = ["REGISTRY_URL={peer_address("registry")}", "REGISTRY_KEY=placeholder-key"]
+  scenarios.run(main, autostart: false, settings: variables, scene)
+}
+
+fn run_crawl() -> CommandResult { run_command("--limit 3") }
+fn order(total: Str) -> Text { record("Order", [field("total", total)]) }
+
+// ## Tests
+
+test "the report names the fields that break each pair" {
+  subjects: [(Text, List<Text>)] = [
+    ("orders", [order(int), order(long), order(long), order(string)]),
+    ("lone", [int]),
+    ("eu/café?", [int, int]),
+  ]
+  with_registry(subjects, () => {
+    run = run_crawl()
+    expect run.exit_code == 1 and run.stderr == ""
+    expect run.stdout.lines() == [
+      "eu/café? v1 -> v2: compatible",
+      "orders v1 -> v2: INCOMPATIBLE forward",
+      "  forward: Order.total: written as long, but read as int",
+      "orders v2 -> v3: compatible",
+      "orders v3 -> v4: INCOMPATIBLE backward and forward",
+      "  backward: Order.total: written as long, but read as string",
+      "  forward: Order.total: written as string, but read as long",
+      "3 subjects, 4 pairs: 2 compatible, 2 incompatible, 0 undecided.",
+    ]
+  })
+}
+
+test "an empty registry is clean" {
+  with_registry([], () => {
+    stdout = "0 subjects, 0 pairs: 0 compatible, 0 incompatible, 0 undecided.\n"
+    expect run_crawl() == CommandResult { stdout }
+  })
+}
+
+test "each pair is reported once, wherever a page repeats or a pause falls" {
+  names: [Text] = ["a", "b", "c", "d", "e"]
+  expected = names.map(name => "{name} v1 -> v2: compatible")
+    + ["5 subjects, 5 pairs: 5 compatible, 0 incompatible, 0 undecided."]
+  Peers.repeated = [each(2..6)]
+  Peers.throttled = [each(1, 3, 9, 10, 20)]
+  with_registry(names.map(name => (name, [int, int])), () => {
+    run = run_crawl()
+    expect run.exit_code == 0 and run.stdout.lines().map(line => Text(line)) == expected
+    expect run.stderr.contains("status 429, so trying again in 90s")
+  })
+}
+
+test "what's deleted during the crawl is left out, and its neighbours become a pair" {
+  with_registry([("gone", []), ("orders", [int, "", int])], () => {
+    stdout = "orders v1 -> v3: compatible\n"
+      + "1 subject, 1 pair: 1 compatible, 0 incompatible, 0 undecided.\n"
+    expect run_crawl() == CommandResult { stdout }
+  })
+}
+
+test "the key is sent as a bearer token or a password, and is never shown" {
+  with_registry([], () => {
+    since = checkpoint()
+    expect run_crawl().exit_code == 0
+    expect run_command("REGISTRY_USER=ann --limit 3").exit_code == 0
+    calls = since.outgoing_calls("GET /subjects")
+    expect calls[0].contains("Bearer placeholder-key")
+    expect calls[1].contains("Basic YW5uOnBsYWNlaG9sZGVyLWtleQ==")
+    expect not since.was_logged("placeholder-key")
+  })
+}
+
+test "nothing is sent without a valid limit and address" {
+  with_registry([], () => {
+    arguments = each("", "--limit 0", "--limit 3 --per 0s", "REGISTRY_URL=nonsense --limit 3")
+    expect run_command(arguments).exit_code == 2 and Peers.arrivals.is_empty()
+  })
+}

@@ -1,0 +1,71 @@
+// The parts of the Confluent Schema Registry's API that a crawl uses.
+import json { Json }
+import ./avro
+import ./layouts { Layout }
+import ./requests { Sender }
+
+const page_size = 100
+
+// One thing couldn't be read, and the crawl can go on without it.
+pub data Unreadable { reason: Text }
+
+// The registry is down or won't accept the key, so nothing more should be sent.
+pub data Stopped { reason: Text }
+
+// In a path, -1 would mean the latest version.
+type VersionNumber = Int where it >= 1
+
+data StoredSchema { version: VersionNumber, schema: Text, schema_type: Text = "AVRO" }
+StoredSchema is Json { casing = :camel }
+
+pub type Registry { sender: Sender }
+
+pub fn Registry.new(take sender: Sender) -> Registry { Registry { sender } }
+
+pub fn Registry.subjects_from(edit self, offset: Int) -> List<Text> {
+  @get<List<Text>>("/subjects?offset={offset}&limit={page_size}")
+    else fail Unreadable { reason: "the registry has no list of subjects" }
+}
+
+// Returns none if the subject has been deleted.
+pub fn Registry.version_numbers(edit self, subject: Str) -> List<Int>? {
+  numbers = try @get<List<VersionNumber>>("/subjects/{subject}/versions")
+  numbers.map(number => Int(number))
+}
+
+// Returns none if the version has been deleted.
+pub fn Registry.layout(edit self, subject: Str, number: Int) -> Layout? {
+  stored = try @stored_schema(subject, number)
+  avro.parse(stored.schema) catch e { fail Unreadable { reason: "invalid Avro: {e.reason}" } }
+}
+
+fn Registry.stored_schema(edit self, subject: Str, number: Int) -> StoredSchema? {
+  stored = try @get<StoredSchema>("/subjects/{subject}/versions/{number}")
+  if stored.version != number {
+    fail Unreadable { reason: "the registry sent version {stored.version} instead" }
+  }
+
+  if stored.schema_type != "AVRO" {
+    fail Unreadable { reason: "it's a {stored.schema_type} schema, and only Avro is read" }
+  }
+
+  stored
+}
+
+fn Registry.get<T: Json + Owned>(edit self, path: Url) -> T? {
+  document = try (@sender.get(path) catch failure {
+    match failure {
+      :locked_out(reason) => fail Stopped { reason }
+      :unavailable(reason) if @is_down() => fail Stopped { reason }
+      :unavailable(reason) | :refused(reason) => fail Unreadable { reason }
+    }
+  })
+
+  document.root().decode<T>() catch e { fail Unreadable { reason: "unexpected reply: {e}" } }
+}
+
+// Tells one broken entry, which shouldn't end hours of work, from a registry that's down.
+fn Registry.is_down(edit self) -> Bool {
+  _ = @sender.get("/subjects?offset=0&limit=1") catch _ { return true }
+  false
+}
