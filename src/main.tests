@@ -2,7 +2,7 @@
 import json
 import server/scenarios {
   Behavior, CommandResult, FakeResponse, PeerRequest, Peers, checkpoint, peer_address, run_command,
-  set_peer, set_peer_behavior,
+  set_peer, set_peer_behavior, set_peer_deadline, wait,
 }
 import ./schemas { field, int, long, record, string }
 
@@ -149,5 +149,107 @@ test "nothing is sent without a valid limit and address" {
   with_registry([], () => {
     arguments = each("", "--limit 0", "--limit 3 --per 0s", "REGISTRY_URL=nonsense --limit 3")
     expect run_command(arguments).exit_code == 2 and Peers.arrivals.is_empty()
+  })
+}
+
+// ## When things go wrong
+
+const two_subjects: List<(Text, List<Text>)> = [("a", [int, int]), ("b", [int, int])]
+
+test "a version that can't be read leaves its pair undecided, and the crawl goes on" {
+  (behavior, reason) = each(
+    (
+      Behavior { body: `{"version": 2, "schema": "\"Order\""}` },
+      "invalid Avro: the type Order isn't defined",
+    ),
+    (
+      Behavior { body: `{"version": 2, "schema": "", "schemaType": "PROTOBUF"}` },
+      "it's a PROTOBUF schema, and only Avro is read",
+    ),
+    (
+      Behavior { body: `{"version": 1, "schema": "\"int\""}` },
+      "the registry sent version 1 instead",
+    ),
+    (Behavior { response: :status(404) }, "the registry answered with status 404"),
+    (Behavior { response: :status(500) }, "the registry answered with status 500"),
+  )
+  with_registry(two_subjects, () => {
+    set_peer_behavior("registry", Behavior { ..behavior, path: "/subjects/a/versions/2" })
+    run = run_crawl()
+    expect run.exit_code == 3
+    expect run.stdout.lines() == [
+      "a v1 -> v2: UNDECIDED",
+      "  v2: {reason}",
+      "b v1 -> v2: compatible",
+      "2 subjects, 2 pairs: 1 compatible, 0 incompatible, 1 undecided. The check is INCOMPLETE.",
+    ]
+  })
+}
+
+test "a subject whose versions can't be listed is named, and the crawl goes on" {
+  with_registry(two_subjects, () => {
+    body = each("[1, -1]", `{"versions": []}`, "<html>")
+    set_peer_behavior("registry", Behavior { path: "/subjects/a/versions", body })
+    run = run_crawl()
+    expect run.exit_code == 3 and run.stdout.starts_with("NOT CHECKED: subject a: ")
+    expect run.stdout.contains("\nb v1 -> v2: compatible\n")
+  })
+}
+
+test "a subject's name can't send a request to another path" {
+  with_registry([(each("..", "", "a/../b"), [int, int])], () => {
+    since = checkpoint()
+    run = run_crawl()
+    expect run.exit_code == 3 and run.stdout.starts_with("NOT CHECKED: subject ")
+    expect since.outgoing_calls("GET").all(call => call.contains("/subjects?"))
+  })
+}
+
+test "a refused key is never used again" {
+  with_registry(two_subjects, () => {
+    set_peer_behavior("registry", Behavior { path: "/subjects/a/versions", response: :status(403) })
+    since = checkpoint()
+    run = run_crawl()
+    expect run.exit_code == 3 and since.outgoing_calls("GET /subjects/").size == 1
+    expect run.stdout.starts_with(
+      "NOT CHECKED: the rest of the registry: the registry answered with status 403\n"
+    )
+  })
+}
+
+test "the crawl stops if the registry is down" {
+  with_registry(two_subjects, () => {
+    set_peer("registry", :status(502))
+    since = checkpoint()
+    run = run_crawl()
+    expect run.exit_code == 3 and since.outgoing_calls("GET").size == 16
+    expect run.stdout.starts_with("NOT CHECKED: the rest of the registry: ")
+  })
+}
+
+test "if one page repeats forever, its subjects are checked once and the rest are missed aloud" {
+  with_registry(two_subjects, () => {
+    Peers.last_page = `["a", "b"]`
+    Peers.repeated = List.filled_by(100, i => i)
+    run = run_crawl()
+    expect run.exit_code == 3
+    expect run.stdout.lines() == [
+      "NOT CHECKED: subjects that weren't listed: the registry's pages stopped advancing",
+      "a v1 -> v2: compatible",
+      "b v1 -> v2: compatible",
+      "2 subjects, 2 pairs: 2 compatible, 0 incompatible, 0 undecided. The check is INCOMPLETE.",
+    ]
+  })
+}
+
+test "lost and failed requests don't change the report" {
+  with_registry([("a", [long, int]), ("b", [int, int])], () => {
+    expected = run_crawl()
+    wait(1s)
+    set_peer_deadline("registry", 0s)
+    set_peer("registry", :flaky(30))
+    run = run_crawl()
+    expect run.stderr.contains("trying again")
+    expect run.exit_code == 1 and run.stdout == expected.stdout
   })
 }
