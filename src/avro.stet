@@ -8,8 +8,10 @@ pub data InvalidSchema { reason: Text }
 // Each nested record takes three levels of JSON, so this is as deep as the JSON reader goes.
 const json_options = json.Options { max_depth: 10_000 }
 
-pub fn parse(schema: Str) -> Layout {
+// `imports` define names for the schema to use. Each has to come after those whose names it uses.
+pub fn parse(schema: Str, imports: [Text] = []) -> Layout {
   var parser = Parser {}
+  for imported in imports { _ = parser.add_schema(imported) }
   root = parser.add_schema(schema)
   Layout { types: parser.types, root }
 }

@@ -14,6 +14,7 @@ with scenarios
 // version that's deleted after it's listed, and a subject with no versions is deleted too.
 shared type FakeRegistry {
   subjects: Map<Text, List<Text>> = Map(),
+  references: Map<Text, Text> = Map(),  // JSON, by the schema that has them
   arrivals: List<Moment> = [],
   paused_until: Moment = Moment.epoch(),
   throttled: List<Int> = [],  // which requests get a 429, counting from 1
@@ -40,7 +41,8 @@ FakeRegistry is Peers {
       ["GET", "subjects", subject, "versions"] => version_list(@subjects[subject].size)
       ["GET", "subjects", subject, "versions", digits] => {
         number = digits.to_int() else panic("a version is a number")
-        stored(number, @subjects[subject][number - 1])
+        schema = @subjects[subject][number - 1]
+        stored(number, schema, @references.get(schema) else "[]")
       }
       else => FakeResponse { status: 404 }
     }
@@ -64,12 +66,13 @@ fn version_list(count: Int) -> FakeResponse {
   FakeResponse { body: json.encode(List.filled_by(2 * count, i => count - i % count)) }
 }
 
-fn stored(number: Int, schema: Str) -> FakeResponse {
+fn stored(number: Int, schema: Str, references: Str) -> FakeResponse {
   if schema.is_empty() {
     return FakeResponse { status: 404, body: `{"error_code": 40402}` }
   }
 
-  FakeResponse { body: json.object().int("version", number).text("schema", schema).finish() }
+  reply = json.object().int("version", number).text("schema", schema).raw("references", references)
+  FakeResponse { body: reply.finish() }
 }
 
 fn with_registry(subjects: [(Text, List<Text>)], scene: fn()) {
@@ -149,6 +152,46 @@ test "nothing is sent without a valid limit and address" {
   with_registry([], () => {
     arguments = each("", "--limit 0", "--limit 3 --per 0s", "REGISTRY_URL=nonsense --limit 3")
     expect run_command(arguments).exit_code == 2 and Peers.arrivals.is_empty()
+  })
+}
+
+// ## References
+
+fn references_to(targets: [(Text, Int)]) -> Text {
+  json.raw_list(targets.map(((subject, version)) => {
+    json.object().text("subject", subject).int("version", version).finish()
+  }))
+}
+
+test "a change in a referenced type breaks the subjects that use it" {
+  tax = record("Tax", [field("due", `"Money"`)])
+  before = order(`"Money"`)
+  after = record("Order", [field("total", `"Money"`), field("tax", `"Tax"`)])
+  Peers.references[before] = references_to([("money", 1)])
+  Peers.references[tax] = references_to([("money", 2)])
+  Peers.references[after] = references_to([("tax", 1), ("money", 2)])
+  money = [long, int].map(cents => record("Money", [field("cents", cents)]))
+  with_registry([("money", money), ("orders", [before, after, after]), ("tax", [tax])], () => {
+    since = checkpoint()
+    expect run_crawl().stdout.lines()[2..6] == [
+      "orders v1 -> v2: INCOMPATIBLE backward",
+      "  backward: Order.tax: not written, but read as record Tax with no default",
+      "  backward: Money.cents: written as long, but read as int",
+      "orders v2 -> v3: compatible",
+    ]
+    expect since.outgoing_calls("GET /subjects/tax/versions/1").size == 1
+  })
+}
+
+test "a reference that's missing or circular leaves the pair undecided" {
+  (target, reason) = each(
+    ("gone", "its reference gone v1: it doesn't exist"),
+    ("orders", "invalid Avro: the type Money isn't defined"),
+  )
+  schema = order(`"Money"`)
+  Peers.references[schema] = references_to([(target, 1)])
+  with_registry([("gone", [""]), ("orders", [schema, order(int)])], () => {
+    expect run_crawl().stdout.starts_with("orders v1 -> v2: UNDECIDED\n  v1: {reason}\n")
   })
 }
 

@@ -15,10 +15,20 @@ pub data Stopped { reason: Text }
 // In a path, -1 would mean the latest version.
 type VersionNumber = Int where it >= 1
 
-data StoredSchema { version: VersionNumber, schema: Text, schema_type: Text = "AVRO" }
+data StoredSchema {
+  version: VersionNumber,
+  schema: Text,
+  schema_type: Text = "AVRO",
+  references: List<Reference> = [],
+}
+
 StoredSchema is Json { casing = :camel }
 
-pub type Registry { sender: Sender }
+// Another subject's version, which defines types that a schema uses by name.
+data Reference { subject: Text, version: VersionNumber }
+
+// Many schemas share a reference, and a version never changes, so each is fetched once.
+pub type Registry { sender: Sender, referenced: Map<Reference, StoredSchema> = Map() }
 
 pub fn Registry.new(take sender: Sender) -> Registry { Registry { sender } }
 
@@ -36,7 +46,37 @@ pub fn Registry.version_numbers(edit self, subject: Str) -> List<Int>? {
 // Returns none if the version has been deleted.
 pub fn Registry.layout(edit self, subject: Str, number: Int) -> Layout? {
   stored = try @stored_schema(subject, number)
-  avro.parse(stored.schema) catch e { fail Unreadable { reason: "invalid Avro: {e.reason}" } }
+  var seen = Set<Reference>()
+  imports = @imports_of(stored, edit seen)
+  avro.parse(stored.schema, imports) catch e {
+    fail Unreadable { reason: "invalid Avro: {e.reason}" }
+  }
+}
+
+// Returns the schemas that this one refers to, directly or not, each after those that it needs.
+fn Registry.imports_of(edit self, stored: StoredSchema, edit seen: Set<Reference>) -> List<Text> {
+  var imports = List<Text>()
+  for reference in stored.references {
+    if not seen.add(reference) { continue }
+    target = @follow(reference) catch Unreadable(e) {
+      fail Unreadable {
+        reason: "its reference {reference.subject} v{reference.version}: {e.reason}",
+      }
+    }
+
+    imports.append(@imports_of(target, edit seen))
+    imports.push(target.schema)
+  }
+
+  imports
+}
+
+fn Registry.follow(edit self, reference: Reference) -> StoredSchema {
+  if @referenced.get(reference) is some(known) { return known }
+  stored = @stored_schema(reference.subject, reference.version)
+    else fail Unreadable { reason: "it doesn't exist" }
+  @referenced[reference] = stored
+  stored
 }
 
 fn Registry.stored_schema(edit self, subject: Str, number: Int) -> StoredSchema? {
