@@ -1,0 +1,107 @@
+#!/usr/bin/env python3
+# Runs the built program against a registry on a real socket, to check its pacing by a real clock,
+# and to try a large registry and very large layouts.
+import http.server
+import json
+import os
+import subprocess
+import threading
+import time
+import urllib.parse
+
+
+class Registry(http.server.BaseHTTPRequestHandler):
+    protocol_version = "HTTP/1.1"
+    disable_nagle_algorithm = True
+    subjects = {}
+    throttled = None  # the number of the request that gets a 429
+    arrivals = []
+
+    def do_GET(self):
+        self.arrivals.append(time.monotonic())
+        if len(self.arrivals) == self.throttled:
+            return self.reply({"error_code": 42901}, status=429)
+        url = urllib.parse.urlsplit(self.path)
+        path = [urllib.parse.unquote(part) for part in url.path.split("/")[2:]]
+        if not path:
+            query = dict(urllib.parse.parse_qsl(url.query))
+            start = max(int(query["offset"]) - 2, 0)  # Each page overlaps the one before.
+            return self.reply(sorted(self.subjects)[start : start + int(query["limit"])])
+        schemas = self.subjects[path[0]]
+        if len(path) == 2:
+            return self.reply(list(range(1, len(schemas) + 1)))
+        self.reply({"version": int(path[2]), "schema": schemas[int(path[2]) - 1]})
+
+    def reply(self, value, status=200):
+        body = json.dumps(value).encode()
+        self.send_response(status)
+        if status == 429:
+            self.send_header("Retry-After", "2")
+        self.send_header("Content-Length", str(len(body)))
+        self.end_headers()
+        self.wfile.write(body)
+
+    def log_message(self, *_):
+        pass
+
+
+server = http.server.ThreadingHTTPServer(("127.0.0.1", int(os.environ["PORT"])), Registry)
+threading.Thread(target=server.serve_forever, daemon=True).start()
+
+
+def crawl(subjects, limit, throttled=None):
+    Registry.subjects, Registry.throttled, Registry.arrivals = subjects, throttled, []
+    settings = {**os.environ, "REGISTRY_URL": os.environ["URL"]}
+    command = [os.environ["PROGRAM"], "--limit", str(limit)]
+    run = subprocess.run(command, env=settings, capture_output=True, text=True, timeout=300)
+    assert run.returncode == 1, (run.returncode, run.stderr, run.stdout[-500:])
+    return run.stdout.splitlines()
+
+
+def record(name, types):
+    fields = ",".join(f'{{"name":"f{i}","type":{schema}}}' for i, schema in enumerate(types))
+    return f'{{"type":"record","name":"{name}","fields":[{fields}]}}'
+
+
+def nested(levels, schema):
+    for level in range(levels):
+        schema = record(f"R{level}", [schema])
+    return schema
+
+
+def registry_of(count):
+    history = [record("R", [schema]) for schema in ('"int"', '"int"', '"long"')]
+    return {f"team/subject {i:05}": history for i in range(count)}
+
+
+def test_pacing():
+    crawl(registry_of(6), limit=10, throttled=5)
+    times = Registry.arrivals
+    assert times[5] - times[4] >= 2, times
+    assert all(later - earlier >= 1 for earlier, later in zip(times, times[10:])), times
+
+
+def test_many_subjects():
+    subjects = registry_of(int(os.environ.get("SUBJECTS", 1000)))
+    expected = []
+    for name in sorted(subjects):
+        expected += [
+            f"{name} v1 -> v2: compatible",
+            f"{name} v2 -> v3: INCOMPATIBLE forward",
+            "  forward: R.f0: written as long, but read as int",
+        ]
+    assert crawl(subjects, limit=1_000_000)[:-1] == expected
+
+
+def test_large_layouts():
+    types = ('"int"', '"long"')
+    deep = [nested(3000, schema) for schema in types]
+    wide = [record("R", [schema] * 100_000) for schema in types]
+    lines = crawl({"deep": deep, "wide": wide}, limit=1000)
+    assert lines[1] == "  forward: R0.f0: written as long, but read as int", lines[:2]
+    assert len(lines) == 100_004, len(lines)
+
+
+test_pacing()
+test_many_subjects()
+test_large_layouts()
