@@ -15,10 +15,17 @@ pub type Cause =
 // Returns all that would stop `reader` from reading what `writer` wrote. A problem inside a record
 // is returned once, however many fields hold that record.
 pub fn find_problems(reader: Layout, writer: Layout) -> List<Problem> {
+  // **Every layout is compatible with itself.**
+  claim if identical(reader, writer) { result.is_empty() }
+
   var problems = List<Problem>(), seen_records = Set<(TypeId, TypeId)>()
   var pending = Deque<Meeting>()
   pending.push_back(Meeting { place: "(top level)", wanted: reader.root, written: writer.root })
   while pending.pop_front() is some(meeting) {
+    invariant if identical(reader, writer) {
+      problems.is_empty() and every waiting in pending { waiting.wanted == waiting.written }
+    }
+
     // Every cycle passes through a record, so this is what ends the loop.
     are_records = reader.types[meeting.wanted].shape is :record(_, _)
       and writer.types[meeting.written].shape is :record(_, _)
@@ -43,6 +50,23 @@ type Finding = problem(Problem) | depends_on(Meeting)
 
 // Compares two types, and leaves the types inside them for later.
 fn compare(reader: Layout, writer: Layout, meeting: Meeting) -> List<Finding> {
+  claim if identical(reader, writer) and meeting.wanted == meeting.written {
+    every finding in result {
+      finding is :depends_on(inner) and inner.wanted == inner.written
+    }
+  }
+
+  // **A primitive type may only stay the same or widen,** and anything else is a problem.
+  claim if reader.types[meeting.wanted].shape is :primitive(to)
+      and writer.types[meeting.written].shape is :primitive(from) {
+    keeps_meaning = reader.types[meeting.wanted].logical == writer.types[meeting.written].logical
+    if keeps_meaning and (from == to or widens(from, to)) {
+      result.is_empty()
+    } else {
+      result.size == 1 and result[0] is :problem(_)
+    }
+  }
+
   place = meeting.place
   wanted = reader.types[meeting.wanted]
   written = writer.types[meeting.written]
