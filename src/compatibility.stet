@@ -75,28 +75,12 @@ fn compare(reader: Layout, writer: Layout, meeting: Meeting) -> List<Finding> {
       (tag, id) => choose_branch(reader, writer, Meeting { ..meeting, written: id }, tag)
     )
     (:union(_), _) => [choose_branch(reader, writer, meeting, written.shape.tag())]
-    (_, :union(branches)) =>
-      branches.map((_, id) => :depends_on(Meeting { ..meeting, written: id }))
+    (_, :union(branches)) => branches.map((_, id) => depends_on(place, meeting.wanted, id))
     _ if not can_stand_for(wanted, written) => [type_change(place, wanted, written)]
-    (:array(wanted_items), :array(written_items)) => [
-      :depends_on(Meeting { place: "{place}[]", wanted: wanted_items, written: written_items }),
-    ]
-    (:map(wanted_values), :map(written_values)) => [
-      :depends_on(Meeting { place: "{place}\{\}", wanted: wanted_values, written: written_values }),
-    ]
-    (:record(name, wanted_fields), :record(_, written_fields)) => wanted_fields.filter_map(
-      (field_name, field) => {
-        compare_field(
-          reader,
-          "{name.full}.{field_name}",
-          field,
-          source_of(field_name, field, written_fields),
-        )
-      }
-    )
-    (:enum(_, wanted_symbols), :enum(_, written_symbols)) => unknown_symbols(
-      wanted_symbols, written_symbols,
-    ).map(symbol => :problem(Problem { place, cause: :unknown_symbol(symbol) }))
+    (:array(to), :array(from)) => [depends_on("{place}[]", to, from)]
+    (:map(to), :map(from)) => [depends_on("{place}\{\}", to, from)]
+    (:record(name, to), :record(_, from)) => compare_fields(reader, name, to, from)
+    (:enum(_, to), :enum(_, from)) => compare_symbols(place, to, from)
     else => []
   }
 }
@@ -128,7 +112,22 @@ fn choose_branch(reader: Layout, writer: Layout, meeting: Meeting, tag: Str) -> 
   branch = branches.get(tag)
     else branches.values().first_where(id => shapes_match(reader.types[id].shape, written.shape))
     else return type_change(meeting.place, wanted, written)
-  :depends_on(Meeting { ..meeting, wanted: branch })
+  depends_on(meeting.place, branch, meeting.written)
+}
+
+// A field that only the writer has is skipped by the reader, so it's never a problem.
+fn compare_fields(
+  reader: Layout,
+  record: Name,
+  wanted: Map<Text, Field>,
+  written: Map<Text, Field>,
+) -> List<Finding> {
+  wanted.filter_map((name, field) => {
+    place = "{record.full}.{name}"
+    if source_of(name, field, written) is some(id) { return depends_on(place, field.type_id, id) }
+    if field.has_default { return none }
+    :problem(Problem { place, cause: :missing_field(reader.types[field.type_id].describe()) })
+  })
 }
 
 // Returns the type of the writer's field that fills this field of the reader's.
@@ -138,18 +137,14 @@ fn source_of(name: Str, field: Field, written: Map<Text, Field>) -> TypeId? {
   written[alias].type_id
 }
 
-fn compare_field(reader: Layout, place: Str, field: Field, source: TypeId?) -> Finding? {
-  if source is some(written) {
-    return :depends_on(Meeting { place, wanted: field.type_id, written })
-  }
-
-  if field.has_default { return none }
-  :problem(Problem { place, cause: :missing_field(reader.types[field.type_id].describe()) })
+fn compare_symbols(place: Str, wanted: Symbols, written: Symbols) -> List<Finding> {
+  if wanted.has_default { return [] }
+  unknown = written.names.keys().filter(symbol => not wanted.names.has(symbol))
+  unknown.map(symbol => :problem(Problem { place, cause: :unknown_symbol(symbol) }))
 }
 
-fn unknown_symbols(wanted: Symbols, written: Symbols) -> List<Text> {
-  if wanted.has_default { return [] }
-  written.names.keys().filter(symbol => not wanted.names.has(symbol))
+fn depends_on(place: Str, wanted: TypeId, written: TypeId) -> Finding {
+  :depends_on(Meeting { place, wanted, written })
 }
 
 fn type_change(place: Str, wanted: Type, written: Type) -> Finding {
