@@ -46,7 +46,11 @@ fn check_subject(edit source: Registry, edit findings: Report, subject: Str) {
 
   // A lone version is in no pair, so it isn't worth a request.
   if numbers.size > 1 {
-    for number in numbers {
+    for i, number in numbers {
+      invariant if versions.latest is some(latest) {
+        every later in numbers[i..] { latest.number < later }
+      }
+
       schema = fetch_schema(edit source, subject, number) else continue
       versions.add(Version { number, schema })
     }

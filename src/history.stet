@@ -13,11 +13,25 @@ pub data Pair { older: Int, newer: Int, verdict: Verdict }
 
 // Only the latest version's layout is kept, since a subject may have thousands.
 pub type History { pub readonly pairs: List<Pair> = [], pub readonly latest: Version? = none }
+  // **No pair is there twice, and none is skipped.** Each begins where the one before it ended.
+  claim every pair in @pairs { pair.older < pair.newer }
+  claim every i in 1..@pairs.size { @pairs[i - 1].newer == @pairs[i].older }
+  claim if @pairs.last() is some(pair) { @latest is some(latest) and latest.number == pair.newer }
 
 pub fn History.new() -> History { History {} }
 
 pub fn History.add(edit self, take version: Version) {
-  require if @latest is some(latest) { latest.number < version.number }
+  proved require if @latest is some(latest) { latest.number < version.number }
+
+  // Each version but the first adds one pair, with the version before it.
+  claim @latest is some(latest) and latest.number == version.number
+  claim if (old @latest) is some(previous) {
+    @pairs.size == (old @pairs).size + 1
+      and @pairs[..@pairs.size - 1] == old @pairs
+      and @pairs[@pairs.size - 1].older == previous.number
+  } else {
+    @pairs.is_empty()
+  }
 
   if @latest is some(latest) {
     @pairs.push(Pair {
@@ -46,4 +60,12 @@ fn why_unreadable(version: Version) -> Text? {
 }
 
 // Returns each of the numbers once, from the oldest to the newest.
-pub fn in_order(numbers: [Int]) -> List<Int> { Set.of(numbers).keys().sorted() }
+pub fn in_order(numbers: [Int]) -> List<Int> {
+  claim every i in 0..result.size {
+    every j in 0..i { result[j] < result[i] }
+  }
+
+  claim every number: Int { result.has(number) == numbers.has(number) }
+
+  Set.of(numbers).keys().sorted()
+}

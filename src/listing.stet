@@ -38,4 +38,9 @@ pub fn Listing.add_page(edit self, page: [Text]) -> Progress {
   if @idle_pages < max_idle_pages { :more } else { :stuck }
 }
 
-pub fn Listing.subjects(self) -> List<Text> { @names.keys().sorted() }
+pub fn Listing.subjects(self) -> List<Text> {
+  // **No subject is listed twice,** whatever the pages held.
+  claim every name in result { result.count(other => other == name) == 1 }
+
+  @names.keys().sorted()
+}

@@ -13,6 +13,9 @@ import ./registry { Registry }
 import ./report { ExitCode }
 import ./requests { Sender }
 
+// Nothing reaches the registry except in its turn.
+claim never uses network except [requests.Sender.send_in_turn]
+
 // Checks every adjacent pair of versions in the schema registry at REGISTRY_URL.
 // REGISTRY_KEY is sent as a bearer token, or as the password of REGISTRY_USER if that's set.
 data Options {

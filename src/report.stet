@@ -21,6 +21,11 @@ pub fn Report.new() -> Report { Report {} }
 
 // Each `add_` method returns the text to print.
 pub fn Report.add_subject(edit self, subject: Str, pairs: [Pair]) -> Text {
+  // **A clean exit code means that every pair was found compatible.**
+  claim (@exit_code() is :compatible)
+    == ((old self).exit_code() is :compatible
+      and pairs.all(pair => pair.verdict is :decided([], [])))
+
   @subjects += 1
   var text = ""
   for pair in pairs {
@@ -38,6 +43,8 @@ pub fn Report.add_subject(edit self, subject: Str, pairs: [Pair]) -> Text {
 }
 
 pub fn Report.add_gap(edit self, what: Str, reason: Str) -> Text {
+  claim @exit_code() is :incomplete
+
   @has_gaps = true
   line("NOT CHECKED: {what}: {reason}")
 }

@@ -57,6 +57,12 @@ pub fn Sender.get(edit self, path: Url) -> json.Doc? {
 }
 
 fn Sender.send_in_turn(edit self, path: Url) -> web.SendResult {
+  // **Each request has its own turn, is counted, and has its pause passed on.**
+  claim before web.Client.send(_, _, _) { rate_limit.wait_for_turn returned _ }
+  claim web.Http.send.calls.size <= 1
+  claim Replies.count called
+  claim after pause_in(_) returned some(duration) { Turns.pause(duration) called }
+
   rate_limit.wait_for_turn(Turns) catch _ {
     panic("nothing cancels a crawl or gives it a deadline")
   }
