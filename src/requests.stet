@@ -11,6 +11,8 @@ const max_failures = 8
 const first_delay = 1s
 const max_delay = 5m
 
+const time_limit = 1m  // for one request
+
 // The registry's error codes for a subject and a version that don't exist.
 const not_found_codes = [40401, 40402]
 
@@ -26,7 +28,7 @@ pub type Failure =
 pub type Sender { api: web.Client, limit: WindowLimit, replies: Replies }
 
 pub fn Sender.new(site: web.Site, take auth: web.Auth?, limit: WindowLimit) -> Sender {
-  Sender { api: web.Client { site, auth, timeout: 1m }, limit, replies: Replies.new(limit) }
+  Sender { api: web.Client { site, auth, timeout: time_limit }, limit, replies: Replies.new(limit) }
 }
 
 // Returns none if the registry says that there's no such subject or version. Being throttled isn't
@@ -58,7 +60,7 @@ pub fn Sender.get(edit self, path: Url) -> json.Doc? {
 
 fn Sender.send_in_turn(edit self, path: Url) -> web.SendResult {
   // **Each request has its own turn, is counted, and has its pause passed on.**
-  claim before web.Client.send(_, _, _) { rate_limit.wait_for_turn returned _ }
+  claim before send(_, _) { rate_limit.wait_for_turn returned _ }
   claim web.Http.send.calls.size <= 1
   claim Replies.count called
   claim after pause_in(_) returned some(duration) { Turns.pause(duration) called }
@@ -67,12 +69,24 @@ fn Sender.send_in_turn(edit self, path: Url) -> web.SendResult {
     panic("nothing cancels a crawl or gives it a deadline")
   }
 
-  sent = @api.send(path, single_get)
+  sent = send(@api, path)
   @replies.count()
 
   // Any response may ask for a pause, even a successful one.
   if pause_in(sent) is some(duration) { Turns.pause(duration) }
   sent
+}
+
+// `Client.send` would drop the headers of a 200 whose body breaks off, and any Retry-After with
+// them.
+fn send(api: web.Client, path: Url) -> web.SendResult {
+  var call = api.open(path, single_get, time_limit) catch sent { return sent }
+  var body = List<u8>(), piece = List<u8>()
+  loop {
+    has_more = call.next(edit piece) catch _ { return :response(call.response) }
+    if not has_more { return :response(web.Response { ..call.response, body }) }
+    body.extend(piece)
+  }
 }
 
 fn pause_in(sent: web.SendResult) -> Duration? {
@@ -95,7 +109,10 @@ fn classify(sent: web.SendResult) -> Outcome {
     (some(503), :response(response)) if response.headers.has("retry-after") => :throttled
     (some(408 | 500..=599), _) => :failed(reason)
     (some(200), :response(response)) => {
-      document = response.json() catch _ { return :failed("the registry's reply isn't JSON") }
+      document = response.json() catch _ {
+        return :failed("the registry's reply was cut off, or isn't JSON")
+      }
+
       :found(document)
     }
     (some(404), :response(response)) if says_not_found(response) => :not_found

@@ -63,7 +63,7 @@ test "a pause holds the next request, whatever status it came with" {
 }
 
 test "a pause is obeyed even if the body after it breaks off" {
-  head = "HTTP/1.1 429 X\r\nretry-after: 30\r\ncontent-length: 99\r\n\r\nslow"
+  head = "HTTP/1.1 {each(429, 200)} X\r\nretry-after: 30\r\ncontent-length: 99\r\n\r\nslow"
   seen = run([[test_peers.send(reply_ms, head), Step { action: :close }], reply(200)])
   expect seen.results == ["7"] and paused_for(seen.gaps[0], 30s)
 }
