@@ -11,6 +11,8 @@
 - **Does the report list compatible pairs?** SPEC.md asks for "each incompatible pair", and also
   for "each adjacent pair exactly once". Every pair gets a line, and an incompatible one gets its
   reasons too.
+- **What is the registry's limit?** The API doesn't tell, so `--limit` is required. The limit and
+  any pause hold within one run. A run knows nothing of earlier runs, or of others who use the key.
 
 ## Rules that must always hold
 1. A layout is backward and forward compatible with itself.
@@ -19,3 +21,45 @@
 4. No request is sent during a pause that the registry asked for.
 5. Requests never reach the registry faster than its limit.
 6. A crawl that couldn't check something says so, and never passes for a clean one.
+
+## Other rules
+### Compatibility
+- A field that only the reader has needs a default of its type. A field that only the writer has is
+  skipped. A default's outermost value is checked, and not what's inside it.
+- Fields match by name or by the reader's alias. Records, enums and fixed types match by their names
+  without the namespace, or by the reader's alias.
+- Every branch of a writer's union has to be readable.
+- An enum symbol that the reader lacks is a problem, unless the reader's enum has a default.
+- Adding, removing or changing a logical type is incompatible, as is changing a decimal's precision
+  or scale, or a fixed type's size.
+- A problem is named by its record and field, once however many fields hold that record. `[]` after
+  the name means an array's items, and `{}` a map's values.
+- References to other subjects are followed, and each is fetched once.
+
+### The report
+- Subjects are sorted by name. Control characters in names are replaced.
+- Versions are adjacent if no other exists between them, so v1 pairs with v3 once v2 is deleted.
+  A subject or a version that's deleted during the crawl is left out.
+- A version that can't be fetched, or isn't valid Avro, makes both of its pairs `UNDECIDED`. That
+  includes Protobuf and JSON Schema, and JSON nested more than 10,000 levels deep.
+- A subject with one version has no pair, and its schema isn't fetched.
+- A crawl that's stopped can't be resumed. The next run starts from the beginning.
+
+### Requests
+- Requests go one at a time, evenly spaced. Retries count toward the limit.
+- Retry-After is obeyed with any status, however long it is. A date is measured by whichever clock
+  is behind, ours or the registry's.
+- A 429, or a 503 with Retry-After, is tried again for as long as it takes, with waits that double
+  from 1 second to 5 minutes, or longer if it asks. A 429 that gives no delay waits at least one
+  whole period of the limit.
+- A 408, another 5xx, a lost connection, a reply that isn't JSON or a minute without a whole reply
+  gets eight attempts, with about two minutes of waits. Then the item is reported as unchecked, and
+  the crawl goes on only if the registry still lists subjects.
+- A 401 or a 403 stops the crawl at once, to protect the key.
+- Redirects aren't followed. The key is only sent over HTTPS or to this machine.
+
+### Paging
+- The registry is expected to list subjects in a stable order. Each page is asked to overlap the one
+  before, and the crawl steps back if it doesn't, so a deletion elsewhere can't hide a subject.
+- After 30 pages in a row with nothing new, the subjects found so far are checked, and the report is
+  marked incomplete.
