@@ -1,8 +1,4 @@
-fn names(count: Int) -> List<Text> { List.filled_by(count, i => "s{i.zero_pad(3)}") }
-
-fn page_at(all: [Text], offset: Int, size: Int) -> List<Text> {
-  copy all[min(offset, all.size)..].first_items(size)
-}
+import ./pages { names, page_at }
 
 data Listed { progress: Progress, subjects: List<Text>, pages: Int }
 

@@ -4,6 +4,7 @@ import server/scenarios {
   Behavior, CommandResult, FakeResponse, PeerRequest, Peers, checkpoint, peer_address, run_command,
   set_peer, set_peer_behavior, set_peer_deadline, wait,
 }
+import ./pages { Pager, Reply, in_rotation }
 import ./schemas { field, int, long, record, string }
 
 with scenarios
@@ -20,6 +21,7 @@ shared type FakeRegistry {
   throttled: List<Int> = [],  // which requests get a 429, counting from 1
   repeated: List<Int> = [],   // which requests for a page get the last page again
   last_page: Text = "",
+  pager: Pager? = none,  // gives pages of the size that's asked for, in place of `page`
 }
 
 FakeRegistry is Peers {
@@ -34,6 +36,11 @@ FakeRegistry is Peers {
 
     match request.route {
       ["GET", "subjects"] => {
+        if edit @pager is some(pager) {
+          (offset, limit) = (number_in(request, "offset"), number_in(request, "limit"))
+          return FakeResponse { body: json.encode(pager.answer(@subjects.keys(), offset, limit)) }
+        }
+
         repeats = @repeated.has(@arrivals.size) and not @last_page.is_empty()
         if not repeats { @last_page = page(@subjects.keys(), request) }
         FakeResponse { body: @last_page }
@@ -51,9 +58,13 @@ FakeRegistry is Peers {
 
 with Peers = FakeRegistry {}
 
+fn number_in(request: PeerRequest, name: Str) -> Int {
+  request.query[name].to_int() else panic("an offset or a limit is a number")
+}
+
 // Each page has three names, and begins one earlier than it should.
 fn page(names: [Text], request: PeerRequest) -> Text {
-  offset = request.query["offset"].to_int() else panic("an offset is a number")
+  offset = number_in(request, "offset")
   json.encode(copy names[(offset - 1).clamp(0, names.size)..].first_items(3))
 }
 
@@ -153,6 +164,66 @@ test "nothing is sent without a valid limit and address" {
     arguments = each("", "--limit 0", "--limit 3 --per 0s", "REGISTRY_URL=nonsense --limit 3")
     expect run_command(arguments).exit_code == 2 and Peers.arrivals.is_empty()
   })
+}
+
+// ## Pages that go wrong
+
+// Crawls a registry in which only the last subject is incompatible.
+fn expect_crawl(count: Int, script: [Reply], exit_code: Int, report: [Text]) {
+  all = pages.names(count)
+  subjects: List<(Text, List<Text>)> = all.map(name => {
+    (name, [int, if name == all.last() { string } else { int }])
+  })
+
+  Peers.pager = Pager { script }
+  with_registry(subjects, () => {
+    run = run_crawl()
+    expect run.stdout.lines().map(line => Text(line)) == report
+    expect run.exit_code == exit_code
+  })
+}
+
+fn compatible_lines(count: Int) -> List<Text> {
+  pages.names(count).map(name => "{name} v1 -> v2: compatible")
+}
+
+fn expect_whole_report(count: Int, script: [Reply]) {
+  total = count.with_commas()
+  ending: List<Text> = [
+    "s{count - 1} v1 -> v2: INCOMPATIBLE backward and forward",
+    "  backward: (top level): written as int, but read as string",
+    "  forward: (top level): written as string, but read as int",
+    "{total} subjects, {total} pairs: {count - 1} compatible, 1 incompatible, 0 undecided.",
+  ]
+  expect_crawl(count, script, 1, compatible_lines(count - 1) + ending)
+}
+
+fn expect_only_first_page(script: [Reply]) {
+  var report: List<Text> = [
+    "NOT CHECKED: subjects that weren't listed: the registry's pages stopped advancing",
+  ]
+  report.append(compatible_lines(100))
+  report.push(
+    "100 subjects, 100 pairs: 100 compatible, 0 incompatible, 0 undecided. The check is INCOMPLETE."
+  )
+  expect_crawl(150, script, 3, report)
+}
+
+test "repeated pages don't end the list" {
+  expect_whole_report(150, [:right, :repeat, :right, :repeat, :repeat])
+}
+
+test "empty pages don't end the list" { expect_whole_report(150, [:right, :empty, :empty]) }
+test "an empty first page isn't an empty registry" { expect_whole_report(150, [:empty]) }
+test "a short page doesn't end the list" { expect_whole_report(250, [:right, :cut(40)]) }
+
+test "a copy of a later page isn't taken for the first" {
+  expect_whole_report(300, [:right, :repeat, :right, :repeat, :repeat, :repeat])
+}
+
+test "the check is incomplete if only the first page is ever sent" {
+  later = each(Reply.empty, Reply.repeat)
+  expect_only_first_page([Reply.right] + in_rotation([later]))
 }
 
 // ## References

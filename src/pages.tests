@@ -1,0 +1,36 @@
+// Pages of subjects, right and wrong, for the tests of listing and of whole crawls.
+
+pub fn names(count: Int) -> List<Text> { List.filled_by(count, i => "s{i.zero_pad(3)}") }
+
+pub fn page_at(all: [Text], offset: Int, size: Int) -> List<Text> {
+  copy all[min(offset, all.size)..].first_items(size)
+}
+
+pub type Reply =
+  | right
+  | repeat  // a copy of the reply before
+  | empty
+  | early(Int)  // begins this many names before the offset
+  | cut(Int)    // has only this many of its names
+
+// Answers requests for pages by a script, and rightly once that runs out.
+pub data Pager { script: List<Reply>, requests: Size = 0, previous: List<Text> = [] }
+
+pub fn Pager.answer(edit self, all: [Text], offset: Int, size: Int) -> List<Text> {
+  reply = @script.get(@requests) else :right
+  @previous = match reply {
+    :repeat if @requests > 0 => @previous
+    :right | :repeat => page_at(all, offset, size)
+    :empty => []
+    :early(shift) => page_at(all, max(offset - shift, 0), size)
+    :cut(kept) => page_at(all, offset, min(kept, size))
+  }
+
+  @requests += 1
+  @previous
+}
+
+// A script that goes round these replies for longer than any test lists.
+pub fn in_rotation(replies: [Reply]) -> List<Reply> {
+  List.filled_by(200, i => replies[i % replies.size])
+}
