@@ -1,4 +1,4 @@
-import ./pages { names, page_at }
+import ./pages { Pager, Reply, in_rotation, names, page_at }
 
 data Listed { progress: Progress, subjects: List<Text>, pages: Int }
 
@@ -11,6 +11,16 @@ fn list(fetch: fn(Int) -> List<Text>) -> Listed {
       return Listed { progress, subjects: listing.subjects(), pages }
     }
   }
+}
+
+fn list_by_script(all: [Text], size: Int, script: [Reply]) -> Listed {
+  var pager = Pager { script }
+  list(offset => pager.answer(all, offset, size))
+}
+
+// No listing can tell this from an empty registry in the three requests that one may cost.
+fn begins_like_empty_registry(script: [Reply]) -> Bool {
+  script is [:empty, :empty | :repeat, :empty | :repeat, ..]
 }
 
 test "a steady registry is listed, whatever its page size and overlap" {
@@ -34,6 +44,53 @@ test "a registry that ignores the offset is stuck, and not complete" {
 test "pages of one name aren't taken for the end" {
   all = names(3)
   expect list(offset => page_at(all, offset, 1)).progress == :stuck
+}
+
+// How many subjects there are, and the most that a page holds.
+const shapes = [(1, 100), (2, 100), (100, 100), (150, 100), (300, 100), (7, 2), (4, 3), (20, 4)]
+
+test "no mix of repeated and empty pages in six requests changes the list" {
+  (count, size) = shapes[each(0..shapes.size)]
+  all = names(count)
+  replies: [Reply] = [:right, :repeat, :empty]
+  for mix in 0..3.pow(6) {
+    script = List.filled_by(6, i => replies[mix / 3.pow(i) % 3])
+    if begins_like_empty_registry(script) { continue }
+    listed = list_by_script(all, size, script)
+    expect listed.progress == :complete and listed.subjects == all
+  }
+}
+
+test "no three repeated, empty or short pages change the list" {
+  all = names(each(3, 101, 150))
+  faults = List.filled_by(3, _ => each(Reply.repeat, Reply.empty, Reply.cut(1), Reply.cut(40)))
+  for third in 0..7 {
+    for second in 0..third {
+      for first in 0..second {
+        var script = List.filled(7, Reply.right)
+        for i, at in [first, second, third] { script[at] = faults[i] }
+        if begins_like_empty_registry(script) { continue }
+        listed = list_by_script(all, 100, script)
+        expect listed.progress == :complete and listed.subjects == all
+      }
+    }
+  }
+}
+
+table Lapse | reply: Reply {
+  nothing   | :right
+  repeat    | :repeat
+  empty     | :empty
+}
+
+type Lapses = List<Lapse> where not it.is_empty()
+
+test "however long pages repeat or are empty, only a whole list is complete" (lapses: Lapses) {
+  script = [Reply.right] + in_rotation(lapses.map(lapse => lapse.reply))
+  for (count, size) in shapes {
+    listed = list_by_script(names(count), size, script)
+    expect listed.progress == :stuck or listed.subjects == names(count)
+  }
 }
 
 type Position = Int where 0 <= it < 20
@@ -66,10 +123,10 @@ test "no subject is missed or doubled, whatever happens between pages" (mishaps:
       else => {}
     }
 
-    // Nothing can show that the first page is wrong, since no name is known to come before it.
+    // Nothing can show that the first page begins late, since no name is known to come before it.
     page = match mishap {
-      :repeat if offset > 0 => previous
-      :empty if offset > 0 => []
+      :repeat if turn > 1 => previous
+      :empty if turn > 1 => []
       :early(shift) => page_at(all, max(offset - shift, 0), 4)
       :late(shift) if offset > 0 => page_at(all, offset + shift, 4)
       else => page_at(all, offset, 4)
