@@ -13,6 +13,10 @@
   reasons too.
 - **What is the registry's limit?** The API doesn't tell, so `--limit` is required. The limit and
   any pause hold within one run. A run knows nothing of earlier runs, or of others who use the key.
+- **What if every subject is deleted while the list is being read?** The pages then look like those
+  of a registry that has begun to send only empty ones, so the check is reported as incomplete.
+- **How many empty pages may come first?** Two. An empty registry may cost only three requests, so
+  three empty pages at the start pass for one.
 
 ## Rules that must always hold
 1. A layout is backward and forward compatible with itself.
@@ -20,7 +24,10 @@
 3. Each adjacent pair of versions is in the report exactly once, even when pages overlap or repeat.
 4. No request is sent during a pause that the registry asked for.
 5. Requests never reach the registry faster than its limit.
-6. A crawl that couldn't check something says so, and never passes for a clean one.
+6. A crawl that couldn't check something, or may have missed subjects, says so, and never passes for
+   a clean one.
+7. A few repeated or empty pages change neither the report nor the exit code.
+8. The crawler never asks for pages without end, unless new names keep coming.
 
 ## Other rules
 ### Compatibility
@@ -61,5 +68,4 @@
 ### Paging
 - The registry is expected to list subjects in a stable order. Each page is asked to overlap the one
   before, and the crawl steps back if it doesn't, so a deletion elsewhere can't hide a subject.
-- After 30 pages in a row with nothing new, the subjects found so far are checked, and the report is
-  marked incomplete.
+- A registry whose pages are all right costs at most four requests for pages that bring no new name.

@@ -33,7 +33,21 @@ test "a steady registry is listed, whatever its page size and overlap" {
 
 test "listing takes few requests beyond one for each page" {
   all = names(991)
-  expect list(offset => page_at(all, offset, 100)).pages == 12
+  expect list(offset => page_at(all, offset, 100)).pages == 14
+}
+
+test "a registry whose pages are right costs at most four requests with no new name" {
+  count = each(0..310)
+  size = each(2, 50, 100)
+  expected = match count {
+    0 => 3
+    1 => 4
+    else => (count - 1).ceil_div(size - 1) + 4
+  }
+
+  all = names(count)
+  expect list_by_script(all, size, [])
+    == Listed { progress: :complete, subjects: all, pages: expected }
 }
 
 test "a registry that ignores the offset is stuck, and not complete" {

@@ -151,10 +151,12 @@ test "the key is sent as a bearer token or a password, and is never shown" {
   with_registry([], () => {
     since = checkpoint()
     expect run_crawl().exit_code == 0
+    wait(1s)  // A run doesn't know of the requests of the one before it.
     expect run_command("REGISTRY_USER=ann --limit 3").exit_code == 0
     calls = since.outgoing_calls("GET /subjects")
-    expect calls[0].contains("Bearer placeholder-key")
-    expect calls[1].contains("Basic YW5uOnBsYWNlaG9sZGVyLWtleQ==")
+    expect calls.size == 6
+    expect calls[..3].all(call => call.contains("Bearer placeholder-key"))
+    expect calls[3..].all(call => call.contains("Basic YW5uOnBsYWNlaG9sZGVyLWtleQ=="))
     expect not since.was_logged("placeholder-key")
   })
 }
