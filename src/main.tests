@@ -223,6 +223,14 @@ test "a copy of a later page isn't taken for the first" {
   expect_whole_report(300, [:right, :repeat, :right, :repeat, :repeat, :repeat])
 }
 
+test "a whole list is complete when every second page begins early" {
+  expect_whole_report(150, in_rotation([:right, :early(5)]))
+}
+
+test "a whole list is complete when the overlap keeps changing" {
+  expect_whole_report(1000, in_rotation(List.filled_by(11, shift => Reply.early(shift))))
+}
+
 test "the check is incomplete if only the first page is ever sent" {
   later = each(Reply.empty, Reply.repeat)
   expect_only_first_page([Reply.right] + in_rotation([later]))
