@@ -107,6 +107,66 @@ test "however long pages repeat or are empty, only a whole list is complete" (la
   }
 }
 
+type Overlap = Int where 0 <= it <= 50
+type Overlaps = List<Overlap> where not it.is_empty()
+
+fn overlapping(overlaps: [Overlap]) -> List<Reply> {
+  in_rotation(overlaps.map(overlap => Reply.early(overlap)))
+}
+
+// Lists that end at or near the end of a page, and some that are shorter than an overlap.
+const counts = [1, 2, 3, 11, 99, 100, 101, 150, 194, 199, 200, 450]
+
+test "no overlaps change the list, however they vary" (overlaps: Overlaps) {
+  for count in counts {
+    listed = list_by_script(names(count), 100, overlapping(overlaps))
+    expect listed.progress == :complete and listed.subjects == names(count)
+  }
+}
+
+test "an overlap that keeps growing or shrinking doesn't change the list" {
+  var script = List.filled_by(each(2..99), shift => Reply.early(shift))
+  if each(false, true) { script.reverse() }
+  for count in counts {
+    listed = list_by_script(names(count), 100, in_rotation(script))
+    expect listed.progress == :complete and listed.subjects == names(count)
+  }
+}
+
+type Request = Int where 1 <= it < 12  // counting from 0
+
+test "overlaps and a few lapses leave the list whole" (
+  overlaps: Overlaps,
+  lapses: [(Request, Lapse); 4],
+) {
+  var script = overlapping(overlaps)
+  for (request, lapse) in lapses { script[request] = lapse.reply }
+  for count in counts {
+    listed = list_by_script(names(count), 100, script)
+    expect listed.progress == :complete and listed.subjects == names(count)
+  }
+}
+
+type Deleted = Int where 1 <= it <= 60
+
+test "overlaps and a deletion leave the list whole" (
+  overlaps: Overlaps,
+  at: Request,
+  deleted: Deleted,
+) {
+  for count in counts {
+    if count <= deleted { continue }
+    all = names(count)
+    lasting = all[deleted..]
+    var pager = Pager { script: overlapping(overlaps) }
+    listed = list(offset => {
+      pager.answer(if pager.requests < at { all[..] } else { lasting }, offset, 100)
+    })
+
+    expect listed.progress == :complete and listed.subjects.last_items(lasting.size) == lasting
+  }
+}
+
 type Position = Int where 0 <= it < 20
 type Shift = Int where 1 <= it <= 6
 
