@@ -26,7 +26,8 @@
 5. Requests never reach the registry faster than its limit.
 6. A crawl that couldn't check something, or may have missed subjects, says so, and never passes for
    a clean one.
-7. A few repeated or empty pages change neither the report nor the exit code.
+7. A few repeated or empty pages, or pages that overlap by varying amounts, change neither the report
+   nor the exit code.
 8. The crawler never asks for pages without end, unless new names keep coming.
 
 ## Other rules
@@ -69,3 +70,6 @@
 - The registry is expected to list subjects in a stable order. Each page is asked to overlap the one
   before, and the crawl steps back if it doesn't, so a deletion elsewhere can't hide a subject.
 - A registry whose pages are all right costs at most four requests for pages that bring no new name.
+- A registry may send fewer names than the 100 that are asked for, so a page has room for more only
+  if it's shorter than an earlier one, or holds every name seen and was asked to begin at the last
+  of them or later. A page of just one name can show the end even if that name is new.

@@ -18,7 +18,7 @@ pub fn run(edit source: Registry) -> ExitCode {
 
 fn check_all(edit source: Registry, edit findings: Report) {
   // The whole list is read first, which leaves it the least time to shift.
-  var list = Listing.new()
+  var list = Listing.new(registry.page_size)
   read_pages(edit source, edit list) catch Unreadable(e) {
     io.write_stdout(findings.add_gap("subjects that weren't listed", e.reason))
   }

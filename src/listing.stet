@@ -5,7 +5,8 @@
 // with a known name leaves no gap. Any other page is dropped, and the listing steps back.
 //
 // Any reply may be empty, or a copy of the one before, so neither proves anything by itself. The
-// registry shows its end by a last page that's no copy, and then an empty page.
+// registry shows its end by a page that has room for more but nothing new, and then an empty one.
+// README.md says what can still fool that.
 
 // Each of these is as high as it can be while a registry that's right costs two extra requests.
 const ends_needed = 2
@@ -17,18 +18,18 @@ const max_idle_pages = 30
 pub type Progress = more | complete | stuck
 
 pub type Listing {
+  page_size: Size,  // how many names each request asks for
   pub readonly offset: Size = 0,
   names: Set<Text> = Set(),
   dropped: Set<Text> = Set(),  // the first name of each page that was dropped
   previous: List<Text> = [],   // the latest reply, whether it was kept or not
   longest_page: Size = 0,
-  idle_pages: Size = 0,  // pages in a row that had nothing new
-  // the offset of what looks like the last page, if an empty one follows
-  last_page_at: Size? = none,
-  ends_shown: Size = 0,  // since the latest page that was dropped or had a new name
+  idle_pages: Size = 0,        // pages in a row that had nothing new
+  last_page_at: Size? = none,  // the offset of a page that looked like the last
+  ends_shown: Size = 0,        // since the latest page that was dropped or had a new name
 }
 
-pub fn Listing.new() -> Listing { Listing {} }
+pub fn Listing.new(page_size: Size) -> Listing { Listing { page_size } }
 
 // Takes the page that the registry sent for `offset`.
 pub fn Listing.add_page(edit self, page: [Text]) -> Progress {
@@ -62,10 +63,32 @@ fn Listing.leaves_no_gap(self, page: [Text]) -> Bool {
 }
 
 fn Listing.keep(edit self, page: [Text]) {
-  if page.any(name => not @names.has(name)) { @forget_end() }
+  follows_kept_page = @previous.first() is some(first) and @names.has(first)
+  has_new_name = page.any(name => not @names.has(name))
+  if has_new_name { @forget_end() }
   @names.extend(page)
-  if page.size == 1 and page != @previous { @last_page_at = @offset }
-  @offset += max(page.size - 1, 1)
+
+  looks_last = (page.size == 1 or not has_new_name) and @has_room(page)
+  if looks_last and page != @previous { @last_page_at = @last_page_at else @offset }
+
+  @offset += if looks_last {
+    // Ask for what follows it. If this page should already have been empty, outrun the overlap.
+    page.size + if @offset >= @names.size { @idle_pages } else { 0 }
+  } else if has_new_name or follows_kept_page {
+    max(page.size - 1, 1)
+  } else {
+    // Stepping back found nothing, and a whole page on is the offset that just failed.
+    max(page.size / 2, 1)
+  }
+}
+
+// A registry may send fewer names than it's asked for, so the longest page is the measure. A list
+// that fits in one page may never show a shorter one. Such a page has room if it was asked to begin
+// at its own last name or later, and no other name has been seen.
+fn Listing.has_room(self, page: [Text]) -> Bool {
+  if page.size >= @page_size { return false }
+  page.size < @longest_page
+    or (page.size == @names.size and @offset >= page.size - 1 and @names.has_all(@dropped))
 }
 
 fn Listing.add_empty_page(edit self) {
@@ -82,7 +105,14 @@ fn Listing.forget_end(edit self) {
   @ends_shown = 0
 }
 
-fn Listing.step_back(edit self) { @offset = max(@offset - max(@longest_page - 1, 1), 0) }
+// Overlaps and copies carry the offset past the known names, so the last of those is tried first.
+fn Listing.step_back(edit self) {
+  @offset = if @offset >= @names.size {
+    max(@offset - @page_size, max(@names.size - 1, 0))
+  } else {
+    max(@offset - max(@longest_page - 1, 1), 0)
+  }
+}
 
 pub fn Listing.subjects(self) -> List<Text> {
   // **No subject is listed twice,** whatever the pages held.

@@ -2,8 +2,8 @@ import ./pages { Pager, Reply, in_rotation, names, page_at }
 
 data Listed { progress: Progress, subjects: List<Text>, pages: Int }
 
-fn list(fetch: fn(Int) -> List<Text>) -> Listed {
-  var listing = Listing.new(), pages = 0
+fn list(fetch: fn(Int) -> List<Text>, asked: Size = 100) -> Listed {
+  var listing = Listing.new(asked), pages = 0
   loop {
     pages += 1
     progress = listing.add_page(fetch(listing.offset))
@@ -167,6 +167,16 @@ test "overlaps and a deletion leave the list whole" (
   }
 }
 
+test "a first page that's sent again isn't the whole list if another name has been seen" {
+  script: [Reply] = [:right, :repeat, :right, :early(3), :empty, :early(3), :empty]
+  expect list_by_script(names(20), 4, script).subjects == names(20)
+}
+
+test "an old full page doesn't show the end" {
+  script = [Reply.right] + in_rotation([:empty, :early(1000)])
+  expect list_by_script(names(150), 100, script).progress == :stuck
+}
+
 type Position = Int where 0 <= it < 20
 type Shift = Int where 1 <= it <= 6
 
@@ -181,6 +191,7 @@ type Mishap =
 
 test "no subject is missed or doubled, whatever happens between pages" (mishaps: [Mishap; 10]) {
   var all = names(20), lasting = names(20), previous = page_at(all, 0, 4), turn = 0
+  asked = each(4, 100)
   listed = list(offset => {
     var page = List<Text>()
     mishap = mishaps.get(turn) else :nothing
@@ -198,17 +209,18 @@ test "no subject is missed or doubled, whatever happens between pages" (mishaps:
     }
 
     // Nothing can show that the first page begins late, since no name is known to come before it.
+    // And a short first page that keeps coming back between empty ones looks like a small registry.
     page = match mishap {
       :repeat if turn > 1 => previous
       :empty if turn > 1 => []
-      :early(shift) => page_at(all, max(offset - shift, 0), 4)
+      :early(shift) if asked == 4 or shift < offset => page_at(all, max(offset - shift, 0), 4)
       :late(shift) if offset > 0 => page_at(all, offset + shift, 4)
       else => page_at(all, offset, 4)
     }
 
     previous = page
     page
-  })
+  }, asked)
 
   expect listed.progress == :complete
   expect lasting.all(name => listed.subjects.count(found => found == name) == 1)

@@ -4,7 +4,7 @@ import ./avro
 import ./layouts { Layout }
 import ./requests { Sender }
 
-const page_size = 100
+pub const page_size = 100
 
 // One thing couldn't be read, and the crawl can go on without it.
 pub data Unreadable { reason: Text }
