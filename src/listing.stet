@@ -7,6 +7,7 @@
 // Any reply may be empty, or a copy of the one before, so neither proves anything by itself. The
 // registry shows its end by a page that has room for more but nothing new, and then an empty one.
 // README.md says what can still fool that.
+part listing_proof
 
 // Each of these is as high as it can be while a registry that's right costs two extra requests.
 const ends_needed = 2
@@ -33,6 +34,11 @@ pub fn Listing.new(page_size: Size) -> Listing { Listing { page_size } }
 
 // Takes the page that the registry sent for `offset`.
 pub fn Listing.add_page(edit self, page: [Text]) -> Progress {
+  // **Pages aren't asked for without end.** Each has a new name, or uses up one of a few tries.
+  claim if result is :more {
+    @names.size > old @names.size or old @idle_pages < @idle_pages < max_idle_pages
+  }
+
   known = @names.size
   @longest_page = max(@longest_page, page.size)
   match page.first() {

@@ -172,6 +172,11 @@ test "a first page that's sent again isn't the whole list if another name has be
   expect list_by_script(names(20), 4, script).subjects == names(20)
 }
 
+test "the registry that's proved about does get listed" {
+  replies: List<SteadyReply> = [:early(0), :repeat, :empty] + List.filled(9, SteadyReply.early(5))
+  expect list_steady_registry(names(150), 100, replies) == Set.of(names(150))
+}
+
 test "an old full page doesn't show the end" {
   script = [Reply.right] + in_rotation([:empty, :early(1000)])
   expect list_by_script(names(150), 100, script).progress == :stuck

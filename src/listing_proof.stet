@@ -1,0 +1,48 @@
+// Proves that repeated, empty and overlapping pages can't make part of a list pass for all of it.
+// Nothing here runs in a crawl.
+part of listing
+
+// A page that's right begins 0 names early.
+pub type SteadyReply = early(Size) | repeat | empty
+
+// Lists a registry that holds `all` throughout, and fills each page as far as it can. Returns none
+// unless the list is called complete.
+pub fn list_steady_registry(all: [Text], page_size: Size, replies: [SteadyReply]) -> Set<Text>? {
+  require page_size >= 1
+  require every i in 0..all.size {
+    every j in 0..i { all[j] != all[i] }
+  }
+
+  // **A complete list misses no subject,** unless it has none at all.
+  claim if result is some(names) {
+    names.is_empty() or every name in all { names.has(name) }
+  }
+
+  var listing = Listing.new(page_size), start = all.size
+  for reply in replies {
+    invariant listing.page_size == page_size and 0 <= start <= all.size
+    invariant has_no_gap(listing.names, all)
+    invariant start == all.size or listing.names.has(all[start]) or listing.dropped.has(all[start])
+    invariant if listing.last_page_at is not none or listing.ends_shown > 0 {
+      every name in all { listing.names.has(name) }
+    }
+
+    start = match reply {
+      :early(shift) => (listing.offset - shift).clamp(0, all.size)
+      :repeat => start
+      :empty => all.size
+    }
+
+    if listing.add_page(all[start..].first_items(page_size)) is :complete { return listing.names }
+  }
+
+  none
+}
+
+spec fn has_no_gap(names: Set<Text>, all: [Text]) -> Bool {
+  every i in 0..all.size {
+    every j in 0..i {
+      if names.has(all[i]) { names.has(all[j]) }
+    }
+  }
+}
