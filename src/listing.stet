@@ -124,5 +124,8 @@ pub fn Listing.subjects(self) -> List<Text> {
   // **No subject is listed twice,** whatever the pages held.
   claim every name in result { result.count(other => other == name) == 1 }
 
+  // **Every name that was kept is listed,** and no other.
+  claim every name: Text { result.has(name) == @names.has(name) }
+
   @names.keys().sorted()
 }

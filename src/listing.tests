@@ -174,7 +174,7 @@ test "a first page that's sent again isn't the whole list if another name has be
 
 test "the registry that's proved about does get listed" {
   replies: List<SteadyReply> = [:early(0), :repeat, :empty] + List.filled(9, SteadyReply.early(5))
-  expect list_steady_registry(names(150), 100, replies) == Set.of(names(150))
+  expect list_steady_registry(names(150), 100, replies) == names(150)
 }
 
 test "an old full page doesn't show the end" {

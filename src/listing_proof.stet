@@ -7,7 +7,7 @@ pub type SteadyReply = early(Size) | repeat | empty
 
 // Lists a registry that holds `all` throughout, and fills each page as far as it can. Returns none
 // unless the list is called complete.
-pub fn list_steady_registry(all: [Text], page_size: Size, replies: [SteadyReply]) -> Set<Text>? {
+pub fn list_steady_registry(all: [Text], page_size: Size, replies: [SteadyReply]) -> List<Text>? {
   require page_size >= 1
   require every i in 0..all.size {
     every j in 0..i { all[j] != all[i] }
@@ -18,10 +18,16 @@ pub fn list_steady_registry(all: [Text], page_size: Size, replies: [SteadyReply]
     names.is_empty() or every name in all { names.has(name) }
   }
 
+  // **It makes none up.**
+  claim if result is some(names) {
+    every name in names { all.has(name) }
+  }
+
   var listing = Listing.new(page_size), start = all.size
   for reply in replies {
     invariant listing.page_size == page_size and 0 <= start <= all.size
     invariant has_no_gap(listing.names, all)
+    invariant every name in listing.names { all.has(name) }
     invariant start == all.size or listing.names.has(all[start]) or listing.dropped.has(all[start])
     invariant if listing.last_page_at is not none or listing.ends_shown > 0 {
       every name in all { listing.names.has(name) }
@@ -33,7 +39,8 @@ pub fn list_steady_registry(all: [Text], page_size: Size, replies: [SteadyReply]
       :empty => all.size
     }
 
-    if listing.add_page(all[start..].first_items(page_size)) is :complete { return listing.names }
+    page = all[start..].first_items(page_size)
+    if listing.add_page(page) is :complete { return listing.subjects() }
   }
 
   none
