@@ -1,7 +1,10 @@
 // Decides whether a reader of one layout can read all data that was written with another, by
 // Avro's rules for schema resolution.
+part compatibility_proof
+
 import ./layouts { Field, Layout, Name, Shape, Symbols, Type, TypeId }
-import ./primitives { widens }
+import ./primitives { Primitive, widens }
+import ./resolution { Depth, is_readable, reads }
 
 // `place` is a field, such as "shop.Order.total". "[]" after it means its items, and "{}" its
 // values.
@@ -18,12 +21,26 @@ pub fn find_problems(reader: Layout, writer: Layout) -> List<Problem> {
   // **Every layout is compatible with itself.**
   claim if identical(reader, writer) { result.is_empty() }
 
+  // **There's a problem exactly if some of the data can't be read,** at any depth.
+  claim result.is_empty() == is_readable(reader, writer)
+
   var problems = List<Problem>(), seen_records = Set<(TypeId, TypeId)>()
   var pending = Deque<Meeting>()
   pending.push_back(Meeting { place: "(top level)", wanted: reader.root, written: writer.root })
   while pending.pop_front() is some(meeting) {
     invariant if identical(reader, writer) {
       problems.is_empty() and every waiting in pending { waiting.wanted == waiting.written }
+    }
+
+    invariant if is_readable(reader, writer) {
+      problems.is_empty()
+        and every depth: Depth { all_read(reader, writer, pending.items(), depth.levels) }
+    }
+
+    invariant if problems.is_empty() {
+      every depth: Depth {
+        rests_on(reader, writer, pending.items(), seen_records, depth.levels)
+      }
     }
 
     // Every cycle passes through a record, so this is what ends the loop.
@@ -33,11 +50,42 @@ pub fn find_problems(reader: Layout, writer: Layout) -> List<Problem> {
       if not seen_records.add((meeting.wanted, meeting.written)) { continue }
     }
 
-    for finding in compare(reader, writer, meeting) {
+    prove if is_readable(reader, writer) {
+      every depth: Depth {
+        reads(
+          reader,
+          writer,
+          meeting.wanted,
+          meeting.written,
+          Depth { levels: depth.levels + 1 }.levels,
+        )
+      }
+    }
+
+    findings = compare(reader, writer, meeting)
+    spec (earlier, waiting_before) = (problems, pending.items())
+    for at, finding in findings {
+      invariant problems.is_empty()
+        == (earlier.is_empty() and every done in findings[..at] { done is :depends_on(_) })
+      invariant every depth: Depth {
+        (problems.is_empty() and all_read(reader, writer, pending.items(), depth.levels))
+          == (earlier.is_empty()
+            and all_read(reader, writer, waiting_before, depth.levels)
+            and every done in findings[..at] { is_settled(reader, writer, done, depth.levels) })
+      }
+
       match finding {
         :problem(problem) => problems.push(problem)
         :depends_on(inner) => pending.push_back(inner)
       }
+    }
+  }
+
+  prove if problems.is_empty() {
+    every depth: Depth { records_read(reader, writer, seen_records, depth.levels) }
+  } by {
+    prove every depth: Depth { records_read(reader, writer, seen_records, depth.levels) } by {
+      records_read_at_any_depth(reader, writer, seen_records, depth.levels)
     }
   }
 
@@ -67,6 +115,14 @@ fn compare(reader: Layout, writer: Layout, meeting: Meeting) -> List<Finding> {
     }
   }
 
+  // The types are readable exactly if this finds no problem, and those that it leaves are readable.
+  claim every depth: Depth {
+    if depth.levels >= 0 {
+      reads(reader, writer, meeting.wanted, meeting.written, depth.levels + 1)
+        == every finding in result { is_settled(reader, writer, finding, depth.levels) }
+    }
+  }
+
   place = meeting.place
   wanted = reader.types[meeting.wanted]
   written = writer.types[meeting.written]
@@ -91,6 +147,8 @@ fn can_stand_for(wanted: Type, written: Type) -> Bool {
 }
 
 fn shapes_match(wanted: Shape, written: Shape) -> Bool {
+  claim result == resolution.is_like(wanted, written)
+
   match (wanted, written) {
     (:primitive(to), :primitive(from)) => from == to or widens(from, to)
     (:array(_), :array(_)) | (:map(_), :map(_)) => true
@@ -106,6 +164,14 @@ fn names_match(wanted: Name, written: Name) -> Bool {
 
 // The reader's union takes a value by the branch that has its tag, or else the first that matches.
 fn choose_branch(reader: Layout, writer: Layout, meeting: Meeting, tag: Str) -> Finding {
+  claim if reader.types[meeting.wanted].shape is :union(choices) {
+    match resolution.branch_for(reader, choices, tag, writer.types[meeting.written].shape) {
+      some(id) =>
+        result is :depends_on(inner) and inner.wanted == id and inner.written == meeting.written
+      none => result is :problem(_)
+    }
+  }
+
   wanted = reader.types[meeting.wanted]
   written = writer.types[meeting.written]
   :union(branches) = wanted.shape else panic("only a union has branches")
@@ -132,6 +198,8 @@ fn compare_fields(
 
 // Returns the type of the writer's field that fills this field of the reader's.
 fn source_of(name: Str, field: Field, written: Map<Text, Field>) -> TypeId? {
+  claim result == resolution.field_for(name, field, written)?.type_id
+
   if written.get(name) is some(same) { return same.type_id }
   alias = try field.aliases.first_where(alias => written.has(alias))
   written[alias].type_id
