@@ -1,6 +1,7 @@
 // Pairs each of a subject's versions with the one before it, and judges the pair.
 import ./compatibility { Problem, find_problems }
 import ./layouts { Layout }
+import ./resolution { is_readable }
 
 pub type Schema = layout(Layout) | unreadable(reason: Text)
 pub data Version { number: Int, schema: Schema }
@@ -24,11 +25,11 @@ pub fn History.add(edit self, take version: Version) {
   proved require if @latest is some(latest) { latest.number < version.number }
 
   // Each version but the first adds one pair, with the version before it.
-  claim @latest is some(latest) and latest.number == version.number
+  claim @latest is some(latest) and identical(latest, version)
   claim if (old @latest) is some(previous) {
     @pairs.size == (old @pairs).size + 1
       and @pairs[..@pairs.size - 1] == old @pairs
-      and @pairs[@pairs.size - 1].older == previous.number
+      and is_pair_of(@pairs[@pairs.size - 1], previous, version)
   } else {
     @pairs.is_empty()
   }
@@ -42,6 +43,17 @@ pub fn History.add(edit self, take version: Version) {
   }
 
   @latest = version
+}
+
+// **Backward means that the newer layout reads the older one's data, and forward the reverse.** A
+// pair is undecided exactly if one of its versions couldn't be read.
+pub spec fn is_pair_of(pair: Pair, older: Version, newer: Version) -> Bool {
+  if pair.older != older.number or pair.newer != newer.number { return false }
+  (:layout(before), :layout(after)) = (older.schema, newer.schema)
+    else return pair.verdict is :undecided(reasons) and not reasons.is_empty()
+  pair.verdict is :decided(backward, forward)
+    and backward.is_empty() == is_readable(reader: after, writer: before)
+    and forward.is_empty() == is_readable(reader: before, writer: after)
 }
 
 fn judge(older: Version, newer: Version) -> Verdict {
