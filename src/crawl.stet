@@ -9,7 +9,7 @@ import ./report { ExitCode, Report }
 pub fn run(edit source: Registry) -> ExitCode {
   var findings = Report.new()
   check_all(edit source, edit findings) catch Stopped(e) {
-    io.write_stdout(findings.add_gap("the rest of the registry", e.reason))
+    io.write_stdout(findings.add_gap(:rest_of_registry, e.reason))
   }
 
   io.write_stdout(findings.summary())
@@ -20,12 +20,12 @@ fn check_all(edit source: Registry, edit findings: Report) {
   // The whole list is read first, which leaves it the least time to shift.
   var list = Listing.new(registry.page_size)
   read_pages(edit source, edit list) catch Unreadable(e) {
-    io.write_stdout(findings.add_gap("subjects that weren't listed", e.reason))
+    io.write_stdout(findings.add_gap(:unlisted_subjects, e.reason))
   }
 
   for subject in list.subjects() {
     check_subject(edit source, edit findings, subject) catch Unreadable(e) {
-      io.write_stdout(findings.add_gap("subject {subject}", e.reason))
+      io.write_stdout(findings.add_gap(:subject(subject), e.reason))
     }
   }
 }

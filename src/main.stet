@@ -43,6 +43,10 @@ fn configured_key(url: Url) -> web.Auth? {
 }
 
 fn main() -> u8 {
+  // **The exit code is the report's,** or 3 if the report was lost.
+  claim every crawl.run returned outcome { result == outcome.code }
+  claim if crawl.run failed _ { result == 3 }
+
   options = cli.read<Options>("schema-crawl") catch e { return cli.report(e) }
   limit = WindowLimit { n: options.limit, per: options.per }
   var source = configured_registry(limit) catch e {

@@ -9,15 +9,49 @@ pub table ExitCode | code: u8 {
   incomplete       | 3
 }
 
+// Something that wasn't seen at all, and so neither were its pairs.
+pub type Gap = unlisted_subjects | subject(Text) | rest_of_registry
+
+pub spec type Entry = checked(subject: Text, pairs: List<Pair>) | not_checked(Gap, reason: Text)
+
 pub type Report {
   subjects: Size = 0,
   compatible: Size = 0,
   incompatible: Size = 0,
   undecided: Size = 0,
-  has_gaps: Bool = false,  // some subjects, and so their pairs, weren't seen at all
+  has_gaps: Bool = false,
+  pub readonly entries: ProofOnly<List<Entry>> = proof_only([]),  // all that has been added
+}
+  // **The summary's counts are those of what was added.**
+  claim @subjects == @entries.count(entry => entry is :checked(_, _))
+  claim @compatible == all_pairs(@entries).count(pair => is_compatible(pair))
+  claim @incompatible == all_pairs(@entries).count(pair => is_incompatible(pair))
+  claim @undecided == all_pairs(@entries).count(pair => pair.verdict is :undecided(_))
+  claim @has_gaps == @entries.any(entry => entry is :not_checked(_, _))
+
+spec fn all_pairs(entries: [Entry]) -> [Pair] {
+  entries.flat_map(entry => if entry is :checked(_, pairs) { pairs } else { [] })
 }
 
-pub fn Report.new() -> Report { Report {} }
+spec fn is_compatible(pair: Pair) -> Bool { pair.verdict is :decided([], []) }
+
+spec fn is_incompatible(pair: Pair) -> Bool {
+  pair.verdict is :decided(backward, forward) and backward.size + forward.size > 0
+}
+
+// The exit code that README.md gives for a report of these entries.
+pub spec fn code_for(entries: [Entry]) -> Int {
+  pairs = all_pairs(entries)
+  if entries.any(entry => entry is :not_checked(_, _)) { return 3 }
+  if pairs.any(pair => pair.verdict is :undecided(_)) { return 3 }
+  if pairs.any(pair => is_incompatible(pair)) { 1 } else { 0 }
+}
+
+pub fn Report.new() -> Report {
+  claim result.entries.is_empty()
+
+  Report {}
+}
 
 // Each `add_` method returns the text to print.
 pub fn Report.add_subject(edit self, subject: Str, pairs: [Pair]) -> Text {
@@ -26,27 +60,43 @@ pub fn Report.add_subject(edit self, subject: Str, pairs: [Pair]) -> Text {
     == ((old self).exit_code() is :compatible
       and pairs.all(pair => pair.verdict is :decided([], [])))
 
+  claim @entries == old @entries + [Entry.checked(subject, pairs)]
+
+  // **Each pair is worded once,** in order, and nothing else is.
+  claim result == pairs.map(pair => describe(subject, pair)).join("")
+
   @subjects += 1
-  var text = ""
-  for pair in pairs {
+  for at, pair in pairs {
+    invariant @compatible == old @compatible + pairs[..at].count(done => is_compatible(done))
+    invariant @incompatible == old @incompatible + pairs[..at].count(done => is_incompatible(done))
+    invariant @undecided
+      == old @undecided + pairs[..at].count(done => done.verdict is :undecided(_))
+
     match pair.verdict {
       :decided([], []) => @compatible += 1
       :decided(_, _) => @incompatible += 1
       :undecided(_) => @undecided += 1
     }
-
-    text.add(line("{subject} v{pair.older} -> v{pair.newer}: {headline(pair.verdict)}"))
-    for reason in reasons(pair.verdict) { text.add(line("  {reason}")) }
   }
 
-  text
+  @entries = proof_only(@entries + [Entry.checked(subject, pairs)])
+  pairs.map(pair => describe(subject, pair)).join("")
 }
 
-pub fn Report.add_gap(edit self, what: Str, reason: Str) -> Text {
+pub fn Report.add_gap(edit self, gap: Gap, reason: Str) -> Text {
   claim @exit_code() is :incomplete
+  claim @entries == old @entries + [Entry.not_checked(gap, reason)]
+  claim result.starts_with("NOT CHECKED: ")
 
   @has_gaps = true
-  line("NOT CHECKED: {what}: {reason}")
+  @entries = proof_only(@entries + [Entry.not_checked(gap, reason)])
+  what = match gap {
+    :unlisted_subjects => "subjects that weren't listed"
+    :subject(name) => "subject {name}"
+    :rest_of_registry => "the rest of the registry"
+  }
+
+  "NOT CHECKED: " + line("{what}: {reason}")
 }
 
 pub fn Report.summary(self) -> Text {
@@ -58,11 +108,41 @@ pub fn Report.summary(self) -> Text {
 }
 
 pub fn Report.exit_code(self) -> ExitCode {
+  // **It's 3 if anything is undecided or unchecked, or else 1 if any pair is incompatible.**
+  claim result.code == code_for(@entries)
+
   if @has_gaps or @undecided > 0 { return :incomplete }
   if @incompatible > 0 { :incompatible } else { :compatible }
 }
 
+fn describe(subject: Str, pair: Pair) -> Text {
+  // **A pair has its own line, and one for each reason,** whatever its names hold.
+  claim result.starts_with(
+    line("{subject} v{pair.older} -> v{pair.newer}: {headline(pair.verdict)}")
+  )
+  claim result.bytes.count_of('\n') == 1 + reasons(pair.verdict).size
+
+  var text = line("{subject} v{pair.older} -> v{pair.newer}: {headline(pair.verdict)}")
+  for at, reason in reasons(pair.verdict) {
+    invariant text.bytes.count_of('\n') == 1 + at
+
+    text.add(line("  {reason}"))
+  }
+
+  text
+}
+
 fn headline(verdict: Verdict) -> Str {
+  // **The line names just the directions that have a problem.**
+  claim match verdict {
+    :decided(backward, forward) => result.contains("backward") == not backward.is_empty()
+      and result.contains("forward") == not forward.is_empty()
+      and result.starts_with(
+        if backward.is_empty() and forward.is_empty() { "compatible" } else { "INCOMPATIBLE" }
+      )
+    :undecided(_) => result == "UNDECIDED"
+  }
+
   match verdict {
     :decided([], []) => "compatible"
     :decided(_, []) => "INCOMPATIBLE backward"
@@ -73,6 +153,13 @@ fn headline(verdict: Verdict) -> Str {
 }
 
 fn reasons(verdict: Verdict) -> List<Text> {
+  // **Each problem has a line, under its own direction.**
+  claim if verdict is :decided(backward, forward) {
+    result.size == backward.size + forward.size and every i, reason in result {
+      reason.starts_with(if i < backward.size { "backward: " } else { "forward: " })
+    }
+  }
+
   match verdict {
     :decided(backward, forward) => backward.map(problem => "backward: {problem.describe()}")
       + forward.map(problem => "forward: {problem.describe()}")
@@ -81,4 +168,8 @@ fn reasons(verdict: Verdict) -> List<Text> {
 }
 
 // Names come from the registry, and mustn't be able to forge a line or control the terminal.
-fn line(text: Str) -> Text { printf.replace_control_chars(text) + "\n" }
+fn line(text: Str) -> Text {
+  claim result.ends_with("\n") and result.bytes.count_of('\n') == 1
+
+  printf.replace_control_chars(text) + "\n"
+}

@@ -38,7 +38,7 @@ test "the exit code is that of the worst thing so far" {
   expect report.exit_code() == :compatible
   _ = report.add_subject("b", pairs_of([:decided([], [missing]), :decided([], [])]))
   expect report.exit_code() == :incompatible
-  expect report.add_gap("subject c", "it's down") == "NOT CHECKED: subject c: it's down\n"
+  expect report.add_gap(:subject("c"), "it's down") == "NOT CHECKED: subject c: it's down\n"
   expect report.exit_code() == :incomplete
 }
 
