@@ -4,7 +4,7 @@ import io
 import ./history { History, Schema, Version }
 import ./listing { Listing }
 import ./registry { Registry, Stopped, Unreadable }
-import ./report { ExitCode, Report }
+import ./report { Entry, ExitCode, Report }
 
 pub fn run(edit source: Registry) -> ExitCode {
   var findings = Report.new()
@@ -41,22 +41,104 @@ fn read_pages(edit source: Registry, edit list: Listing) {
 }
 
 fn check_subject(edit source: Registry, edit findings: Report, subject: Str) {
-  numbers = history.in_order(source.version_numbers(subject) else return)
-  var versions = History.new()
-
-  // A lone version is in no pair, so it isn't worth a request.
-  if numbers.size > 1 {
-    for i, number in numbers {
-      invariant if versions.latest is some(latest) {
-        every later in numbers[i..] { latest.number < later }
+  // **The report gets the pairs of this subject's own versions,** unless it has been deleted.
+  claim if succeeds {
+    any Registry.version_numbers(_, asked) returned listed {
+      asked == subject and match listed {
+        none => findings.entries == old findings.entries
+        some(numbers) => any fetch_history(_, name, wanted) returned versions {
+          name == subject
+            and wanted == numbers
+            and findings.entries == old findings.entries + [Entry.checked(subject, versions.pairs)]
+        }
       }
-
-      schema = fetch_schema(edit source, subject, number) else continue
-      versions.add(Version { number, schema })
     }
   }
 
+  claim if fails Unreadable(_) or fails Stopped(_) { findings.entries == old findings.entries }
+
+  numbers = source.version_numbers(subject) else return
+  versions = fetch_history(edit source, subject, numbers)
   io.write_stdout(findings.add_subject(subject, versions.pairs))
+}
+
+fn fetch_history(edit source: Registry, subject: Str, listed: [Int]) -> History {
+  // **Each version that's listed is in the history,** unless it's the only one or has been deleted.
+  claim if succeeds {
+    every number in listed {
+      result.has(number)
+        or listed.all(other => other == number)
+        or Registry.layout(_, subject, number) returned none
+    }
+  }
+
+  // **Each holds what the registry sent for it,** or the reason why that couldn't be read.
+  claim if succeeds {
+    every version in result.versions {
+      listed.has(version.number) and was_fetched(subject, version)
+    }
+  }
+
+  // **Two versions with none between them make exactly one pair,** unless one has been deleted.
+  claim if succeeds {
+    every older in listed {
+      every newer in listed {
+        if older < newer and not listed.any(number => older < number < newer) {
+          result.pairs.count(pair => pair.older == older and pair.newer == newer) == 1
+            or Registry.layout(_, subject, older) returned none
+            or Registry.layout(_, subject, newer) returned none
+        }
+      }
+    }
+  }
+
+  numbers = history.in_order(listed)
+  var versions = History.new()
+
+  // A lone version is in no pair, so it isn't worth a request.
+  if numbers.size <= 1 { return versions }
+  for i, number in numbers {
+    invariant if versions.latest is some(latest) {
+      every later in numbers[i..] { latest.number < later }
+    }
+
+    invariant every done in numbers[..i] {
+      versions.has(done) or Registry.layout(_, subject, done) returned none
+    }
+
+    invariant every version in versions.versions {
+      listed.has(version.number) and was_fetched(subject, version)
+    }
+
+    schema = fetch_schema(edit source, subject, number) else continue
+    versions.add(Version { number, schema })
+  }
+
+  prove every older in listed {
+    every newer in listed {
+      if older < newer
+          and versions.has(older)
+          and versions.has(newer)
+          and not versions.versions.any(version => older < version.number < newer) {
+        versions.pairs.count(pair => pair.older == older and pair.newer == newer) == 1
+      }
+    }
+  } by {
+    history.neighbours_pair_once(versions, older, newer)
+  }
+
+  versions
+}
+
+spec fn was_fetched(subject: Str, version: Version) -> Bool {
+  match version.schema {
+    :layout(layout) => any Registry.layout(_, name, number) returned some(sent) {
+      name == subject and number == version.number and identical(sent, layout)
+    }
+    :unreadable(reason) => any Registry.layout(_, name, number) failed Unreadable(e) {
+      name == subject and number == version.number and e.reason == reason
+    }
+  }
 }
 
 fn fetch_schema(edit source: Registry, subject: Str, number: Int) -> Schema? {

@@ -13,18 +13,34 @@ pub type Verdict =
 pub data Pair { older: Int, newer: Int, verdict: Verdict }
 
 // Only the latest version's layout is kept, since a subject may have thousands.
-pub type History { pub readonly pairs: List<Pair> = [], pub readonly latest: Version? = none }
+pub type History {
+  pub readonly pairs: List<Pair> = [],
+  pub readonly latest: Version? = none,
+  pub readonly versions: ProofOnly<List<Version>> = proof_only([]),  // all that were added
+}
+  // **The pairs are those of each version with the next.**
+  claim @pairs.size == max(@versions.size - 1, 0)
+  claim every i in 0..@pairs.size { is_pair_of(@pairs[i], @versions[i], @versions[i + 1]) }
+  claim identical(@latest, @versions.last())
+  claim every i in 0..@versions.size {
+    every j in 0..i { @versions[j].number < @versions[i].number }
+  }
   // **No pair is there twice, and none is skipped.** Each begins where the one before it ended.
   claim every pair in @pairs { pair.older < pair.newer }
   claim every i in 1..@pairs.size { @pairs[i - 1].newer == @pairs[i].older }
   claim if @pairs.last() is some(pair) { @latest is some(latest) and latest.number == pair.newer }
 
-pub fn History.new() -> History { History {} }
+pub fn History.new() -> History {
+  claim result.versions.is_empty()
+
+  History {}
+}
 
 pub fn History.add(edit self, take version: Version) {
   proved require if @latest is some(latest) { latest.number < version.number }
 
   // Each version but the first adds one pair, with the version before it.
+  claim identical(@versions, old @versions + [version])
   claim @latest is some(latest) and identical(latest, version)
   claim if (old @latest) is some(previous) {
     @pairs.size == (old @pairs).size + 1
@@ -42,7 +58,21 @@ pub fn History.add(edit self, take version: Version) {
     })
   }
 
+  @versions = proof_only(@versions + [version])
   @latest = version
+}
+
+pub spec fn History.has(self, number: Int) -> Bool {
+  @versions.any(version => version.number == number)
+}
+
+pub proof fn neighbours_pair_once(history: History, older: Int, newer: Int) {
+  claim if older < newer
+      and history.has(older)
+      and history.has(newer)
+      and not history.versions.any(version => older < version.number < newer) {
+    history.pairs.count(pair => pair.older == older and pair.newer == newer) == 1
+  }
 }
 
 // **Backward means that the newer layout reads the older one's data, and forward the reverse.** A
