@@ -1,5 +1,7 @@
 // Lists the registry's subjects and checks each one. A crawl takes hours, so each subject's part of
 // the report is printed as soon as it's known.
+part crawl_terms
+
 import io
 import ./history { History, Schema, Version }
 import ./listing { Listing }
@@ -7,6 +9,19 @@ import ./registry { Registry, Stopped, Unreadable }
 import ./report { Entry, ExitCode, Report }
 
 pub fn run(edit source: Registry) -> ExitCode {
+  // **Unless the crawl is stopped, each listed subject is in the report once,** or was deleted.
+  claim if succeeds {
+    any Report.summary(findings) returned _ {
+      result.code == report.code_for(findings.entries)
+        and (is_accounted_for(findings.entries)
+          or (check_all failed Stopped(_)
+            and findings.entries.last() is some(:not_checked(:rest_of_registry, _))))
+    }
+  }
+
+  // **It exits with 3 if the list has no end, or a page or a list of versions can't be read.**
+  claim if succeeds and result.code != 3 { was_all_listed() }
+
   var findings = Report.new()
   check_all(edit source, edit findings) catch Stopped(e) {
     io.write_stdout(findings.add_gap(:rest_of_registry, e.reason))
@@ -17,20 +32,56 @@ pub fn run(edit source: Registry) -> ExitCode {
 }
 
 fn check_all(edit source: Registry, edit findings: Report) {
+  proved require findings.entries.is_empty()
+  claim if succeeds { is_accounted_for(findings.entries) }
+  claim if succeeds and not has_gap(findings.entries) { was_all_listed() }
+  claim never uses Report.add_subject except [check_subject]
+  claim before Listing.subjects(list) {
+    read_pages failed Unreadable(_)
+      or any read_pages(_, filled) returned _ { identical(filled, list) }
+  }
+
   // The whole list is read first, which leaves it the least time to shift.
   var list = Listing.new(registry.page_size)
   read_pages(edit source, edit list) catch Unreadable(e) {
     io.write_stdout(findings.add_gap(:unlisted_subjects, e.reason))
   }
 
-  for subject in list.subjects() {
+  subjects = list.subjects()
+  for at, subject in subjects {
+    invariant has_gap(findings.entries) or was_all_listed()
+    invariant every done in subjects[..at] { is_reported_once(findings.entries, done) }
+    invariant every entry in findings.entries {
+      if subject_of(entry) is some(name) { subjects[..at].has(name) }
+    }
+
+    spec earlier = findings.entries
     check_subject(edit source, edit findings, subject) catch Unreadable(e) {
       io.write_stdout(findings.add_gap(:subject(subject), e.reason))
     }
+
+    prove not subjects[..at].has(subject)
+    prove earlier.count(entry => subject_of(entry) == subject) == 0
+    prove is_reported_once(findings.entries, subject)
+    prove every done in subjects[..at] { is_reported_once(findings.entries, done) }
   }
 }
 
 fn read_pages(edit source: Registry, edit list: Listing) {
+  // **The listing gets each page that was sent for its offset,** until it's complete.
+  claim before Listing.add_page(listing, page) {
+    last Registry.subjects_from(_, offset) returned sent
+      and offset == listing.offset
+      and sent == page
+  }
+
+  claim if succeeds { last Listing.add_page returned :complete }
+  claim if succeeds {
+    Listing.add_page.calls.size == Registry.subjects_from.calls.size
+  }
+
+  claim before Registry.subjects_from(_, _) { not Listing.add_page returned :stuck }
+
   loop {
     match list.add_page(source.subjects_from(list.offset)) {
       :more => {}
@@ -128,17 +179,6 @@ fn fetch_history(edit source: Registry, subject: Str, listed: [Int]) -> History 
   }
 
   versions
-}
-
-spec fn was_fetched(subject: Str, version: Version) -> Bool {
-  match version.schema {
-    :layout(layout) => any Registry.layout(_, name, number) returned some(sent) {
-      name == subject and number == version.number and identical(sent, layout)
-    }
-    :unreadable(reason) => any Registry.layout(_, name, number) failed Unreadable(e) {
-      name == subject and number == version.number and e.reason == reason
-    }
-  }
 }
 
 fn fetch_schema(edit source: Registry, subject: Str, number: Int) -> Schema? {

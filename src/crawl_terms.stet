@@ -1,0 +1,43 @@
+// The terms that the crawl's claims use. Nothing here runs in a crawl.
+part of crawl
+
+// Each subject in the list has one entry, unless it was deleted, and no other subject has any.
+spec fn is_accounted_for(entries: [Entry]) -> Bool {
+  any Listing.subjects(_) returned subjects {
+    are_all_reported = every subject in subjects { is_reported_once(entries, subject) }
+    are_all_reported and every entry in entries {
+      if subject_of(entry) is some(name) { subjects.has(name) }
+    }
+  }
+}
+
+spec fn is_reported_once(entries: [Entry], subject: Text) -> Bool {
+  times = entries.count(entry => subject_of(entry) == subject)
+  times == 1 or (times == 0 and Registry.version_numbers(_, subject) returned none)
+}
+
+spec fn subject_of(entry: Entry) -> Text? {
+  match entry {
+    :checked(subject, _) | :not_checked(:subject(subject), _) => subject
+    else => none
+  }
+}
+
+spec fn has_gap(entries: [Entry]) -> Bool { entries.any(entry => entry is :not_checked(_, _)) }
+
+spec fn was_all_listed() -> Bool {
+  last Listing.add_page returned :complete
+    and Registry.subjects_from never failed
+    and Registry.version_numbers never failed
+}
+
+spec fn was_fetched(subject: Str, version: Version) -> Bool {
+  match version.schema {
+    :layout(layout) => any Registry.layout(_, name, number) returned some(sent) {
+      name == subject and number == version.number and identical(sent, layout)
+    }
+    :unreadable(reason) => any Registry.layout(_, name, number) failed Unreadable(e) {
+      name == subject and number == version.number and e.reason == reason
+    }
+  }
+}
