@@ -22,12 +22,20 @@ pub fn run(edit source: Registry) -> ExitCode {
   // **It exits with 3 if the list has no end, or a page or a list of versions can't be read.**
   claim if succeeds and result.code != 3 { was_all_listed() }
 
+  // **What's printed is all of the report and then its summary,** and nothing else.
+  claim if succeeds {
+    any Report.summary(findings) returned ending { io.printed() == findings.text + ending.bytes }
+  }
+
   var findings = Report.new()
   check_all(edit source, edit findings) catch Stopped(e) {
     io.write_stdout(findings.add_gap(:rest_of_registry, e.reason))
   }
 
-  io.write_stdout(findings.summary())
+  prove io.printed() == findings.text
+  summary = findings.summary()
+  io.write_stdout(summary)
+  prove io.printed() == findings.text + summary.bytes
   findings.exit_code()
 }
 
@@ -35,6 +43,7 @@ fn check_all(edit source: Registry, edit findings: Report) {
   proved require findings.entries.is_empty()
   claim if succeeds { is_accounted_for(findings.entries) }
   claim if succeeds and not has_gap(findings.entries) { was_all_listed() }
+  claim if succeeds or fails Stopped(_) { has_printed(old findings, findings) }
   claim never uses Report.add_subject except [check_subject]
   claim before Listing.subjects(list) {
     read_pages failed Unreadable(_)
@@ -49,6 +58,7 @@ fn check_all(edit source: Registry, edit findings: Report) {
 
   subjects = list.subjects()
   for at, subject in subjects {
+    invariant has_printed(old findings, findings)
     invariant has_gap(findings.entries) or was_all_listed()
     invariant every done in subjects[..at] { is_reported_once(findings.entries, done) }
     invariant every entry in findings.entries {
@@ -107,6 +117,9 @@ fn check_subject(edit source: Registry, edit findings: Report, subject: Str) {
   }
 
   claim if fails Unreadable(_) or fails Stopped(_) { findings.entries == old findings.entries }
+  claim if succeeds or fails Unreadable(_) or fails Stopped(_) {
+    has_printed(old findings, findings)
+  }
 
   numbers = source.version_numbers(subject) else return
   versions = fetch_history(edit source, subject, numbers)

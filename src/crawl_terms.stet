@@ -41,3 +41,7 @@ spec fn was_fetched(subject: Str, version: Version) -> Bool {
     }
   }
 }
+
+spec fn has_printed(before: Report, after: Report) -> Bool {
+  io.printed() is some(printed) and after.text == before.text + printed
+}

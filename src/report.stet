@@ -21,6 +21,7 @@ pub type Report {
   undecided: Size = 0,
   has_gaps: Bool = false,
   pub readonly entries: ProofOnly<List<Entry>> = proof_only([]),  // all that has been added
+  pub readonly text: ProofOnly<List<u8>> = proof_only([]),        // and how that was worded
 }
   // **The summary's counts are those of what was added.**
   claim @subjects == @entries.count(entry => entry is :checked(_, _))
@@ -48,7 +49,7 @@ pub spec fn code_for(entries: [Entry]) -> Int {
 }
 
 pub fn Report.new() -> Report {
-  claim result.entries.is_empty()
+  claim result.entries.is_empty() and result.text.is_empty()
 
   Report {}
 }
@@ -61,6 +62,7 @@ pub fn Report.add_subject(edit self, subject: Str, pairs: [Pair]) -> Text {
       and pairs.all(pair => pair.verdict is :decided([], [])))
 
   claim @entries == old @entries + [Entry.checked(subject, pairs)]
+  claim @text == old @text + result.bytes
 
   // **Each pair is worded once,** in order, and nothing else is.
   claim result == pairs.map(pair => describe(subject, pair)).join("")
@@ -79,24 +81,28 @@ pub fn Report.add_subject(edit self, subject: Str, pairs: [Pair]) -> Text {
     }
   }
 
+  text = pairs.map(pair => describe(subject, pair)).join("")
   @entries = proof_only(@entries + [Entry.checked(subject, pairs)])
-  pairs.map(pair => describe(subject, pair)).join("")
+  @text = proof_only(@text + text.bytes)
+  text
 }
 
 pub fn Report.add_gap(edit self, gap: Gap, reason: Str) -> Text {
   claim @exit_code() is :incomplete
   claim @entries == old @entries + [Entry.not_checked(gap, reason)]
-  claim result.starts_with("NOT CHECKED: ")
+  claim @text == old @text + result.bytes and result.starts_with("NOT CHECKED: ")
 
   @has_gaps = true
-  @entries = proof_only(@entries + [Entry.not_checked(gap, reason)])
   what = match gap {
     :unlisted_subjects => "subjects that weren't listed"
     :subject(name) => "subject {name}"
     :rest_of_registry => "the rest of the registry"
   }
 
-  "NOT CHECKED: " + line("{what}: {reason}")
+  text = "NOT CHECKED: " + line("{what}: {reason}")
+  @entries = proof_only(@entries + [Entry.not_checked(gap, reason)])
+  @text = proof_only(@text + text.bytes)
+  text
 }
 
 pub fn Report.summary(self) -> Text {
