@@ -7,6 +7,7 @@ import ./history { History, Schema, Version }
 import ./listing { Listing }
 import ./registry { Registry, Stopped, Unreadable }
 import ./report { Entry, ExitCode, Report }
+import ./requests
 
 pub fn run(edit source: Registry) -> ExitCode {
   // **Unless the crawl is stopped, each listed subject is in the report once,** or was deleted.
@@ -26,6 +27,9 @@ pub fn run(edit source: Registry) -> ExitCode {
   claim if succeeds {
     any Report.summary(findings) returned ending { io.printed() == findings.text + ending.bytes }
   }
+
+  // **Nothing is sent once the key has been refused.**
+  claim before requests.Sender.get(_, _) { not registry.is_locked_out() }
 
   var findings = Report.new()
   check_all(edit source, edit findings) catch Stopped(e) {
@@ -58,6 +62,7 @@ fn check_all(edit source: Registry, edit findings: Report) {
 
   subjects = list.subjects()
   for at, subject in subjects {
+    invariant not registry.is_locked_out()
     invariant has_printed(old findings, findings)
     invariant has_gap(findings.entries) or was_all_listed()
     invariant every done in subjects[..at] { is_reported_once(findings.entries, done) }
@@ -70,6 +75,7 @@ fn check_all(edit source: Registry, edit findings: Report) {
       io.write_stdout(findings.add_gap(:subject(subject), e.reason))
     }
 
+    prove if has_gap(earlier) { has_gap(findings.entries) }
     prove not subjects[..at].has(subject)
     prove earlier.count(entry => subject_of(entry) == subject) == 0
     prove is_reported_once(findings.entries, subject)
@@ -85,7 +91,11 @@ fn read_pages(edit source: Registry, edit list: Listing) {
       and sent == page
   }
 
-  claim if succeeds { last Listing.add_page returned :complete }
+  claim if succeeds {
+    last Listing.add_page returned :complete and Registry.subjects_from never failed
+  }
+
+  claim if registry.is_locked_out() { fails Stopped(_) }
   claim if succeeds {
     Listing.add_page.calls.size == Registry.subjects_from.calls.size
   }
@@ -117,6 +127,8 @@ fn check_subject(edit source: Registry, edit findings: Report, subject: Str) {
   }
 
   claim if fails Unreadable(_) or fails Stopped(_) { findings.entries == old findings.entries }
+  claim if succeeds { Registry.version_numbers never failed }
+  claim if registry.is_locked_out() { fails Stopped(_) }
   claim if succeeds or fails Unreadable(_) or fails Stopped(_) {
     has_printed(old findings, findings)
   }
@@ -156,12 +168,15 @@ fn fetch_history(edit source: Registry, subject: Str, listed: [Int]) -> History 
     }
   }
 
+  claim if registry.is_locked_out() { fails Stopped(_) }
+
   numbers = history.in_order(listed)
   var versions = History.new()
 
   // A lone version is in no pair, so it isn't worth a request.
   if numbers.size <= 1 { return versions }
   for i, number in numbers {
+    invariant not registry.is_locked_out()
     invariant if versions.latest is some(latest) {
       every later in numbers[i..] { latest.number < later }
     }

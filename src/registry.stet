@@ -33,18 +33,33 @@ pub type Registry { sender: Sender, referenced: Map<Reference, StoredSchema> = M
 pub fn Registry.new(take sender: Sender) -> Registry { Registry { sender } }
 
 pub fn Registry.subjects_from(edit self, offset: Int) -> List<Text> {
+  claim if succeeds {
+    any Registry.get<List<Text>>(_, _) returned some(page) { result == page }
+  }
+
   @get<List<Text>>("/subjects?offset={offset}&limit={page_size}")
     else fail Unreadable { reason: "the registry has no list of subjects" }
 }
 
 // Returns none if the subject has been deleted.
 pub fn Registry.version_numbers(edit self, subject: Str) -> List<Int>? {
+  claim if succeeds and result is none { is_deleted() }
+  claim if succeeds and result is some(all) {
+    any Registry.get<List<VersionNumber>>(_, _) returned some(sent) {
+      all == sent.map(number => Int(number))
+    }
+  }
+
   numbers = try @get<List<VersionNumber>>("/subjects/{subject}/versions")
   numbers.map(number => Int(number))
 }
 
 // Returns none if the version has been deleted.
 pub fn Registry.layout(edit self, subject: Str, number: Int) -> Layout? {
+  claim if succeeds and result is none { is_deleted() }
+  claim if succeeds { Sender.get never failed }
+  claim if is_locked_out() { fails Stopped(_) }
+
   stored = try @stored_schema(subject, number)
   var seen = Set<Reference>()
   imports = @imports_of(stored, edit seen)
@@ -53,8 +68,17 @@ pub fn Registry.layout(edit self, subject: Str, number: Int) -> Layout? {
   }
 }
 
+// **A failed request never passes for a deletion.**
+spec fn is_deleted() -> Bool { Sender.get.calls.size == 1 and Sender.get returned none }
+
+pub spec fn is_locked_out() -> Bool { Sender.get failed :locked_out(_) }
+
 // Returns the schemas that this one refers to, directly or not, each after those that it needs.
 fn Registry.imports_of(edit self, stored: StoredSchema, edit seen: Set<Reference>) -> List<Text> {
+  claim if succeeds { Sender.get never failed }
+  claim if is_locked_out() { fails Stopped(_) }
+  claim before Sender.get(_, _) { not is_locked_out() }
+
   var imports = List<Text>()
   for reference in stored.references {
     if not seen.add(reference) { continue }
@@ -93,6 +117,11 @@ fn Registry.stored_schema(edit self, subject: Str, number: Int) -> StoredSchema?
 }
 
 fn Registry.get<T: Json + Owned>(edit self, path: Url) -> T? {
+  claim if succeeds { Sender.get never failed }
+
+  // **A refused key stops the crawl.**
+  claim if is_locked_out() { fails Stopped(_) }
+
   document = try (@sender.get(path) catch failure {
     match failure {
       :locked_out(reason) => fail Stopped { reason }

@@ -34,6 +34,17 @@ pub fn Sender.new(site: web.Site, take auth: web.Auth?, limit: WindowLimit) -> S
 // Returns none if the registry says that there's no such subject or version. Being throttled isn't
 // a failure, so this waits for as long as that lasts.
 pub fn Sender.get(edit self, path: Url) -> json.Doc? {
+  // **Only the registry's own 404 means that something doesn't exist.**
+  claim if succeeds and result is none {
+    last Sender.send_in_turn returned :response(response)
+      and response.status == 404
+      and says_not_found(response)
+  }
+
+  // **A key that's refused isn't tried again.**
+  claim before Sender.send_in_turn(_, _) { not was_key_refused() }
+  claim if was_key_refused() { fails :locked_out(_) }
+
   var failures = 0, throttles = 0
   loop {
     sent = @send_in_turn(path)
@@ -56,6 +67,10 @@ pub fn Sender.get(edit self, path: Url) -> json.Doc? {
       }
     }
   }
+}
+
+spec fn was_key_refused() -> Bool {
+  any Sender.send_in_turn(_, _) returned sent { sent.status() is some(401 | 403) }
 }
 
 fn Sender.send_in_turn(edit self, path: Url) -> web.SendResult {
