@@ -1,6 +1,6 @@
 // Decides when the next request may go. Requests go one at a time, so none is on its way when the
 // registry asks for a pause.
-import rate_limit { Limiter, Window, WindowLimit }
+import rate_limit { Limiter, Window, WindowLimit, micros_of }
 import time
 import web
 
@@ -10,28 +10,116 @@ pub locked port Turns = Limiter
 pub fn even_turns(limit: WindowLimit) -> Limiter {
   require limit.n >= 1
 
+  // **Turns come one at a time, and `limit.n` of their gaps take at least the whole period.**
+  claim last Limiter.new(spacing, _) returned limiter
+    and identical(limiter, result)
+    and spacing.n == 1
+    and spacing.per.micros() * limit.n >= limit.per.micros()
+
   Limiter.new(WindowLimit { n: 1, per: limit.per.micros().ceil_div(limit.n) * 1us }, margin: 0s)
 }
 
 // The registry counts a request when it arrives, which may be long after its turn, but is never
 // after its reply. So counting replies keeps to the limit whatever the network delays.
-pub type Replies { limit: WindowLimit, window: Window }
+pub type Replies {
+  pub readonly limit: WindowLimit,
+  window: Window,
+  times: ProofOnly<List<MonotonicTime>> = proof_only([]),  // when each request ended
+}
+  claim @window.is_well_formed(@limit)
+  claim @window.is_new() or @times.any(ended => micros_of(ended) == @window.last_seen_micros())
+  claim every moment: MonotonicTime {
+    if micros_of(moment) >= @window.last_seen_micros() {
+      recent(@times, @limit, moment) <= @window.used_at(@limit, micros_of(moment))
+    }
+  }
+
+// How many of these are less than one period old.
+spec fn recent(times: [MonotonicTime], limit: WindowLimit, moment: MonotonicTime) -> Int {
+  times.count(ended => micros_of(moment) - micros_of(ended) < limit.per.micros())
+}
+
+// A monotonic clock never goes back, and stays within 9,000 years of its start.
+spec fn is_clock_sound(times: [MonotonicTime], now: MonotonicTime) -> Bool {
+  times.all(ended => ended <= now) and micros_of(now).abs() <= 1 << 58
+}
 
 pub fn Replies.new(limit: WindowLimit) -> Replies { Replies { limit, window: Window.new() } }
 
 // Call this when a request has ended, however it ended. It holds the next turn until there's room.
 pub fn Replies.count(edit self) {
+  claim @limit == old @limit
+  claim any Clock.monotonic() returned now { @times == old @times + [now] }
+
+  // **Once its pause is over, fewer than `limit.n` requests have ended in the last period.**
+  claim if @times.last() is some(now) and is_clock_sound(@times, now) {
+    every moment: MonotonicTime {
+      waited = micros_of(moment) - micros_of(now)
+      if waited >= 0 and every Turns.pause(duration) returned _ { waited >= duration.micros() } {
+        recent(@times, @limit, moment) < @limit.n
+      }
+    }
+  }
+
   now = Clock.monotonic()
+  spec before = @window
   :allowed = @window.try_take(@limit, now) else panic("a turn is only given when there's room")
+  @times = proof_only(@times + [now])
+  proof rate_limit.take_keeps_well_formed(before, @window, @limit, now, 1)
+  prove every moment: MonotonicTime {
+    @window.has_counted_take(before, @limit, micros_of(now), 1, micros_of(moment))
+  } by {
+    rate_limit.take_counts_once(before, @window, @limit, now, 1, micros_of(moment))
+  }
+
+  prove every moment: MonotonicTime {
+    if micros_of(now) == @window.last_seen_micros()
+        and micros_of(moment) >= micros_of(now) + @window.micros_until_refill(@limit, now) {
+      @window.available_at(@limit, micros_of(moment)) > 0
+    }
+  } by {
+    rate_limit.refill_time_is_earliest(@window, @limit, now, micros_of(moment))
+  }
+
+  prove every moment: MonotonicTime {
+    if moment >= now {
+      @window.used_at(@limit, micros_of(moment)) <= @window.used_at(@limit, micros_of(now))
+    }
+  } by {
+    rate_limit.used_never_grows(@window, @limit, micros_of(now), micros_of(moment))
+  }
+
   if @window.remaining(@limit, now) == 0 { Turns.pause(@window.time_until_refill(@limit, now)) }
 }
 
 // Returns the longest wait that a response's Retry-After headers ask for. A date is measured by
-// whichever clock is behind, ours or the registry's, so a wrong clock can't cut the pause short.
+// both our clock and the registry's, so a wrong clock can't cut the pause short.
 pub fn requested_pause(headers: web.Headers, now: Moment) -> Duration? {
+  // **The pause is as long as each header asks,** by our clock and by the registry's.
+  claim every value in headers.all("retry-after") {
+    if time.parse_retry_after(value, now, forever) is some(asked) {
+      result is some(pause) and pause >= asked
+    }
+  }
+
+  claim if headers.get("date") is some(date) and time.parse_http(date, now) is some(theirs) {
+    every value in headers.all("retry-after") {
+      if time.parse_retry_after(value, theirs, forever) is some(asked) {
+        result is some(pause) and pause >= asked
+      }
+    }
+  }
+
+  // **One that asks for some seconds gets at least that many,** up to some 30 years.
+  claim every value in headers.all("retry-after") {
+    if value.parse_digits(10) is some(seconds) and seconds <= 1_000_000_000 {
+      result is some(pause) and pause.micros() >= seconds * 1_000_000
+    }
+  }
+
   registry_now = if headers.get("date") is some(date) { time.parse_http(date, now) } else { none }
-  start = min(now, registry_now else now)
-  headers.all("retry-after")
-    .filter_map(value => time.parse_retry_after(value, start, forever))
-    .max()
+  values = headers.all("retry-after")
+  by_our_clock = values.filter_map(value => time.parse_retry_after(value, now, forever))
+  by_theirs = values.filter_map(value => time.parse_retry_after(value, registry_now, forever))
+  (by_our_clock + by_theirs).max()
 }

@@ -66,3 +66,13 @@ test "a date is obeyed even if the registry's clock is an hour behind ours" {
   date = ("date", "Mon, 01 Mar 2027 08:00:00 GMT")
   expect pause_for([date, ("retry-after", "Mon, 01 Mar 2027 08:02:00 GMT")]) == 2m
 }
+
+test "a date is obeyed even if the registry's clock is an hour ahead of ours" {
+  date = ("date", "Mon, 01 Mar 2027 10:00:00 GMT")
+  expect pause_for([date, ("retry-after", "Mon, 01 Mar 2027 10:02:00 GMT")]) == 62m
+}
+
+test "a date with a two-digit year is obeyed even if the Date header is from 1970" {
+  date = ("date", "Thu, 01 Jan 1970 00:00:00 GMT")
+  expect pause_for([date, ("retry-after", "Monday, 01-Mar-27 09:02:00 GMT")]) == 2m
+}
