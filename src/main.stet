@@ -16,6 +16,16 @@ import ./requests { Sender }
 // Nothing reaches the registry except in its turn.
 claim never uses network except [requests.Sender.send_in_turn]
 
+// The turns and the count of replies both get the limit that the command line gives.
+claim before pacing.even_turns(limit) { is_given(limit) }
+claim before pacing.Replies.new(limit) { is_given(limit) }
+
+spec fn is_given(limit: WindowLimit) -> Bool {
+  any cli.read<Options>(_, _, _, _, _) returned options {
+    limit.n == options.limit and limit.per == options.per
+  }
+}
+
 // Checks every adjacent pair of versions in the schema registry at REGISTRY_URL.
 // REGISTRY_KEY is sent as a bearer token, or as the password of REGISTRY_USER if that's set.
 data Options {
@@ -46,6 +56,9 @@ fn main() -> u8 {
   // **The exit code is the report's,** or 3 if the report was lost.
   claim every crawl.run returned outcome { result == outcome.code }
   claim if crawl.run failed _ { result == 3 }
+
+  // A second count would start from nothing.
+  claim pacing.even_turns.calls.size <= 1 and pacing.Replies.new.calls.size <= 1
 
   options = cli.read<Options>("schema-crawl") catch e { return cli.report(e) }
   limit = WindowLimit { n: options.limit, per: options.per }

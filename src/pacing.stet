@@ -44,7 +44,11 @@ spec fn is_clock_sound(times: [MonotonicTime], now: MonotonicTime) -> Bool {
   times.all(ended => ended <= now) and micros_of(now).abs() <= 1 << 58
 }
 
-pub fn Replies.new(limit: WindowLimit) -> Replies { Replies { limit, window: Window.new() } }
+pub fn Replies.new(limit: WindowLimit) -> Replies {
+  claim result.limit == limit
+
+  Replies { limit, window: Window.new() }
+}
 
 // Call this when a request has ended, however it ended. It holds the next turn until there's room.
 pub fn Replies.count(edit self) {

@@ -80,6 +80,16 @@ fn Sender.send_in_turn(edit self, path: Url) -> web.SendResult {
   claim Replies.count called
   claim after pause_in(_) returned some(duration) { Turns.pause(duration) called }
 
+  // It's counted when it has ended, and the pause is the one that its own reply asks for now.
+  claim after send(_, _) returned _ { Replies.count called }
+  claim after send(_, _) returned :response(response) {
+    any pacing.requested_pause(headers, now) returned asked {
+      headers == response.headers
+        and Clock.now returned now
+        and if asked is some(duration) { Turns.pause(duration) called }
+    }
+  }
+
   rate_limit.wait_for_turn(Turns) catch _ {
     panic("nothing cancels a crawl or gives it a deadline")
   }
@@ -95,6 +105,10 @@ fn Sender.send_in_turn(edit self, path: Url) -> web.SendResult {
 // `Client.send` would drop the headers of a 200 whose body breaks off, and any Retry-After with
 // them.
 fn send(api: web.Client, path: Url) -> web.SendResult {
+  claim every web.Client.open returned call {
+    result is :response(response) and response.headers == call.response.headers
+  }
+
   var call = api.open(path, single_get, time_limit) catch sent { return sent }
   var body = List<u8>(), piece = List<u8>()
   loop {
