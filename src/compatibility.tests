@@ -1,4 +1,5 @@
 import ./avro
+import ./model { Meaning, Member, Model, Named }
 import ./schemas { array, enum, field, int, long, map, null, plus, record, string, union }
 
 fn problems(reader: Str, writer: Str) -> List<Text> {
@@ -112,98 +113,76 @@ test "a record that's reached by 2^60 paths is compared once" {
     == ["R0.leaf: written as long, but read as int"]
 }
 
-// ## A model
-// It asks the spec's question directly: it lists the kinds of value that one layout can write, and
-// tries to read each of them with the other.
+// ## Against the model
 
-type Model =
-  | scalar(Text)
-  | symbols(List<Text>)
-  | list(Model)
-  | either(List<Model>)
-  | fields(List<(Text, Model, Bool)>)  // each one's name and type, and whether it has a default
+fn scalar(name: Str) -> Model { :scalar(name, :plain) }
 
-type Value = scalar(Text) | symbol(Text) | list(Value) | fields(Map<Text, Value>)
-
-fn values_of(model: Model) -> List<Value> {
-  match model {
-    :scalar(name) => [:scalar(name)]
-    :symbols(names) => names.map(name => :symbol(name))
-    :list(item) => values_of(item).map(value => :list(value))
-    :either(models) => models.flat_map(each_model => values_of(each_model))
-    :fields(fields) => {
-      var rows: List<Map<Text, Value>> = [Map()]
-      for (name, field_model, _) in fields {
-        rows = rows.flat_map(row => values_of(field_model).map(value => {
-          var longer = copy row
-          longer[name] = value
-          longer
-        }))
-      }
-
-      rows.map(row => :fields(row))
-    }
-  }
-}
-
-fn can_read(model: Model, value: Value) -> Bool {
-  match (model, value) {
-    (:either(models), _) => models.any(branch => can_read(branch, value))
-    (:scalar(to), :scalar(from)) => from == to or (from == "int" and to == "long")
-    (:symbols(names), :symbol(name)) => names.has(name)
-    (:list(item_model), :list(item)) => can_read(item_model, item)
-    (:fields(fields), :fields(row)) => fields.all(((name, field_model, has_default)) => {
-      if row.get(name) is some(held) { can_read(field_model, held) } else { has_default }
-    })
-    else => false
-  }
-}
-
-// Each place has its own namespace, so that no name is defined twice.
-fn schema_of(model: Model, place: Str) -> Text {
-  match model {
-    :scalar(name) => "\"{name}\""
-    :symbols(names) => enum("{place}.E", names)
-    :list(item) => array(schema_of(item, "{place}.item"))
-    :either(models) => union(models.map(branch => schema_of(branch, place)))
-    :fields(fields) => record("{place}.R", fields.map(((name, field_model, has_default)) => {
-      plain = field(name, schema_of(field_model, "{place}.{name}"))
-      if has_default { plus(plain, "default", "0") } else { plain }
-    }))
-  }
+// Each depth has its own namespace, so that no name is defined twice.
+fn row(depth: Int, take members: List<Member>) -> Model {
+  :fields(Named { space: "n{depth}", name: "R" }, members)
 }
 
 fn small_models() -> List<Model> {
+  letters = Named { space: "top", name: "E" }
   var models: List<Model> = [
-    :scalar("int"),
-    :scalar("long"),
-    :scalar("string"),
-    :symbols(["A"]),
-    :symbols(["A", "B"]),
-    :either([:scalar("long"), :scalar("int")]),
-    :fields([]),
-    :fields([("b", :scalar("int"), true)]),
+    scalar("int"),
+    scalar("long"),
+    scalar("string"),
+    :symbols(letters, ["A"], false),
+    :symbols(letters, ["A", "B"], false),
+    :either([scalar("long"), scalar("int")]),
+    row(0, []),
+    row(0, [Member { name: "b", model: scalar("int"), has_default: true }]),
   ]
-  for _ in 0..2 {
+  extra = Member { name: "b", model: scalar("long"), has_default: true }
+  for depth in 1..=2 {
     for inner in copy models {
       models.push(:list(inner))
-      models.push(:fields([("a", inner, false)]))
-      models.push(:fields([("b", :scalar("long"), true), ("a", inner, false)]))
-      if inner is not :either(_) { models.push(:either([:scalar("null"), inner])) }
+      models.push(row(depth, [Member { name: "a", model: inner }]))
+      models.push(row(depth, [extra, Member { name: "a", model: inner }]))
+      if inner is not :either(_) { models.push(:either([scalar("null"), inner])) }
     }
   }
 
   models
 }
 
-test "every two small layouts get the model's verdict" {
-  models = small_models()
-  parsed = models.map(model => avro.parse(schema_of(model, "top")))
+// Every kind of type that holds no other, and unions whose choice of branch matters.
+fn flat_models() -> List<Model> {
+  var models = List<Model>()
+  for name in model.scalars {
+    for meaning in Meaning.all { models.push(:scalar(name, meaning)) }
+  }
+
+  for named in [
+    Named { space: "a", name: "X" },
+    Named { space: "b", name: "X" },
+    Named { space: "a", name: "Y", aliases: ["X"] },
+  ] {
+    models.append([:bytes(named, 4, :plain), :bytes(named, 4, :cents), :bytes(named, 8, :plain)])
+    models.append([
+      :symbols(named, ["A"], false),
+      :symbols(named, ["A"], true),
+      :symbols(named, ["B", "A"], false),
+    ])
+    models.push(:fields(named, []))
+  }
+
+  models.push(:either([:scalar("long", :date), scalar("double")]))
+  models.push(:either([scalar("double"), :scalar("long", :date)]))
+  models.flat_map(flat => [flat, Model.table(flat)])
+}
+
+fn sorted_problems(reader: Layout, writer: Layout) -> List<Text> {
+  find_problems(reader, writer).map(problem => problem.describe()).sorted()
+}
+
+test "every two small layouts have just the problems that the model meets" {
+  models = if each(true, false) { small_models() } else { flat_models() }
+  parsed = models.map(layout => avro.parse(layout.schema()))
   for w, writer in models {
-    values = values_of(writer)
     for r, reader in models {
-      is_readable = values.all(value => can_read(reader, value))
-      expect find_problems(parsed[r], parsed[w]).is_empty() == is_readable
+      expect sorted_problems(parsed[r], parsed[w]) == model.failures(reader, writer, depth: 3)
     }
   }
 }
