@@ -24,7 +24,10 @@ pub fn find_problems(reader: Layout, writer: Layout) -> List<Problem> {
   // **There's a problem exactly if some of the data can't be read,** at any depth.
   claim result.is_empty() == is_readable(reader, writer)
 
-  var problems = List<Problem>(), seen_records = Set<(TypeId, TypeId)>()
+  // **No problem is given twice.**
+  claim every problem in result { result.count_of(problem) == 1 }
+
+  var problems = Set<Problem>(), seen_records = Set<(TypeId, TypeId)>()
   var pending = Deque<Meeting>()
   pending.push_back(Meeting { place: "(top level)", wanted: reader.root, written: writer.root })
   while pending.pop_front() is some(meeting) {
@@ -75,7 +78,7 @@ pub fn find_problems(reader: Layout, writer: Layout) -> List<Problem> {
       }
 
       match finding {
-        :problem(problem) => problems.push(problem)
+        :problem(problem) => problems.add(problem)
         :depends_on(inner) => pending.push_back(inner)
       }
     }
@@ -89,7 +92,7 @@ pub fn find_problems(reader: Layout, writer: Layout) -> List<Problem> {
     }
   }
 
-  problems
+  problems.keys()
 }
 
 // A place where the reader wants one of its types, and finds one of the writer's.

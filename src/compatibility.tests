@@ -1,4 +1,5 @@
 import ./avro
+import ./drawing
 import ./model { Meaning, Member, Model, Named }
 import ./schemas { array, enum, field, int, long, map, null, plus, record, string, union }
 
@@ -95,6 +96,12 @@ test "a problem in a record that contains itself is reported once" {
     == ["Tree.value: written as long, but read as int"]
 }
 
+test "a problem is reported once if one record reads two others" {
+  reader = record("R", [field("a", record("X", [field("id", int)])), field("b", `"X"`)])
+  writer = record("R", [field("a", record("one.X", [])), field("b", record("two.X", []))])
+  expect problems(reader, writer) == ["X.id: not written, but read as int with no default"]
+}
+
 test "each field whose record was swapped for another is named" {
   reader = record("R", [field("a", record("X", [])), field("b", `"X"`)])
   expect problems(reader, reader.replace("X", "Y")) == [
@@ -184,5 +191,44 @@ test "every two small layouts have just the problems that the model meets" {
     for r, reader in models {
       expect sorted_problems(parsed[r], parsed[w]) == model.failures(reader, writer, depth: 3)
     }
+  }
+}
+
+// Records that contain each other may first meet a long way down, so the model looks deeper for
+// as long as it lacks something.
+fn expect_same_problems(reader: Model, writer: Model) -> List<Text> {
+  found = sorted_problems(avro.parse(reader.schema()), avro.parse(writer.schema()))
+  var depth = 4, met = model.failures(reader, writer, depth)
+  while depth < 8 and found.any(problem => not met.has(problem)) {
+    depth += 1
+    met = model.failures(reader, writer, depth)
+  }
+
+  expect found == met
+  found
+}
+
+test "versions that are drawn have just the problems that the model meets" {
+  var outcomes = List<List<Text>>()
+  for seed in 0..1000 {
+    (older, newer) = (drawing.layout(u64(seed), 1), drawing.layout(u64(seed), 2))
+    outcomes.push(expect_same_problems(reader: newer, writer: older))
+    outcomes.push(expect_same_problems(reader: older, writer: newer))
+    expect expect_same_problems(older, older) == []
+  }
+
+  // The drawing has to keep giving both verdicts, and each kind of problem.
+  expect 500 < outcomes.count(found => found.is_empty()) < 1500
+  for words in [
+    "[]: ",
+    "\{\}: ",
+    "symbol",
+    "no default",
+    "as union",
+    "fixed",
+    "decimal",
+    "as record",
+  ] {
+    expect outcomes.count(found => found.any(problem => problem.contains(words))) >= 5
   }
 }
