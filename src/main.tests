@@ -168,6 +168,24 @@ test "nothing is sent without a valid limit and address" {
   })
 }
 
+test "a key is optional, and an address isn't" {
+  scenarios.run(main, autostart: false, () => {
+    expect run_crawl().exit_code == 2 and Peers.arrivals.is_empty()
+    since = checkpoint()
+    expect run_command("REGISTRY_URL={peer_address("registry")} --limit 3").exit_code == 0
+    expect since.outgoing_calls("GET").all(call => not call.contains("uthorization"))
+  })
+}
+
+test "the limit's period is the one that's given" {
+  with_registry(two_subjects, () => {
+    expect run_command("--limit 2 --per 1m").exit_code == 0
+    times = Peers.arrivals
+    expect times.size > 6
+    for i in 2..times.size { expect 1m <= times[i] - times[i - 2] < 61s }
+  })
+}
+
 // ## Pages that go wrong
 
 // Crawls a registry in which only the last subject is incompatible.
@@ -375,5 +393,87 @@ test "lost and failed requests don't change the report" {
     run = run_crawl()
     expect run.stderr.contains("trying again")
     expect run.exit_code == 1 and run.stdout == expected.stdout
+  })
+}
+
+test "a registry that has no list of subjects isn't an empty one" {
+  with_registry(two_subjects, () => {
+    behavior = Behavior { path: "/subjects", response: :status(404), body: `{"error_code": 40401}` }
+    set_peer_behavior("registry", behavior)
+    run = run_crawl()
+    expect run.exit_code == 3
+      and run.stdout.starts_with(
+        "NOT CHECKED: subjects that weren't listed: the registry has no list of subjects\n"
+      )
+  })
+}
+
+test "a key that's refused for a reference stops the crawl too" {
+  schema = order(`"Money"`)
+  Peers.references[schema] = references_to([("money", 1)])
+  with_registry([("a", [schema, schema]), ("money", [record("Money", [])])], () => {
+    set_peer_behavior("registry", Behavior {
+      path: "/subjects/money/versions/1",
+      response: :status(401),
+    })
+
+    since = checkpoint()
+    run = run_crawl()
+    expect run.exit_code == 3 and run.stdout.starts_with("NOT CHECKED: the rest of the registry: ")
+    expect since.outgoing_calls("GET").last() is some(call) and call.contains("/money/versions/1")
+  })
+}
+
+// ## Whole crawls against a model
+
+table Stored | schema: Str {
+  narrow     | int
+  wide       | long
+  deleted    | ""
+  broken     | `"Order"`
+}
+
+type Versions = List<Stored> where it.size <= 5
+type Subjects = List<Versions> where it.size <= 4
+type Arrival = Int where 1 <= it <= 30
+
+fn expected_verdict(older: Stored, newer: Stored) -> Str {
+  match (older, newer) {
+    (:broken, _) | (_, :broken) => "UNDECIDED"
+    (:narrow, :wide) => "INCOMPATIBLE forward"
+    (:wide, :narrow) => "INCOMPATIBLE backward"
+    else => "compatible"
+  }
+}
+
+fn expected_pairs(subject: Str, versions: [Stored]) -> List<Text> {
+  kept = List.filled_by(versions.size, i => i).filter(i => versions[i] != :deleted)
+  List.filled_by(max(kept.size - 1, 0), i => {
+    (older, newer) = (kept[i], kept[i + 1])
+    "{subject} v{older + 1} -> v{newer + 1}: {expected_verdict(versions[older], versions[newer])}"
+  })
+}
+
+test "any small registry gets the model's pairs and exit code" (
+  subjects: Subjects,
+  throttled: [Arrival; 2],
+) {
+  var stored = List<(Text, List<Text>)>(), expected = List<Text>()
+  for i, versions in subjects {
+    stored.push(("s{i}", versions.map(version => Text(version.schema))))
+    expected.append(expected_pairs("s{i}", versions))
+  }
+
+  incompatible = expected.count(line => line.contains("INCOMPATIBLE"))
+  undecided = expected.count(line => line.contains("UNDECIDED"))
+  Peers.throttled = copy throttled[..]
+  with_registry(stored, () => {
+    run = run_crawl()
+    expect run.stdout.lines().filter(line => line.starts_with("s")).map(line => Text(line))
+      == expected
+    expect run.stdout.contains(
+      ": {expected.size - incompatible - undecided} compatible, {incompatible} incompatible, {undecided} undecided."
+    )
+    expect run.exit_code == if undecided > 0 { 3 } else if incompatible > 0 { 1 } else { 0 }
   })
 }

@@ -49,11 +49,17 @@ server = http.server.ThreadingHTTPServer(("127.0.0.1", int(os.environ["PORT"])),
 threading.Thread(target=server.serve_forever, daemon=True).start()
 
 
-def crawl(subjects, limit, throttled=None):
+def run_program(subjects, limit, throttled=None, stdout=subprocess.PIPE):
     Registry.subjects, Registry.throttled, Registry.arrivals = subjects, throttled, []
     settings = {**os.environ, "REGISTRY_URL": os.environ["URL"]}
     command = [os.environ["PROGRAM"], "--limit", str(limit)]
-    run = subprocess.run(command, env=settings, capture_output=True, text=True, timeout=300)
+    return subprocess.run(
+        command, env=settings, stdout=stdout, stderr=subprocess.PIPE, text=True, timeout=300
+    )
+
+
+def crawl(subjects, limit, throttled=None):
+    run = run_program(subjects, limit, throttled)
     assert run.returncode == 1, (run.returncode, run.stderr, run.stdout[-500:])
     return run.stdout.splitlines()
 
@@ -102,6 +108,15 @@ def test_large_layouts():
     assert len(lines) == 100_004, len(lines)
 
 
+def test_lost_report():
+    read_end, write_end = os.pipe()
+    os.close(read_end)
+    run = run_program({"same": ['"int"', '"int"']}, limit=1000, stdout=write_end)
+    os.close(write_end)
+    assert run.returncode == 3 and "the report was lost" in run.stderr, run
+
+
 test_pacing()
+test_lost_report()
 test_many_subjects()
 test_large_layouts()
