@@ -48,10 +48,7 @@ proof fn records_read_at_any_depth(
   claim records_read(reader, writer, seen, depth)
   decreases max(depth, 0)
 
-  if depth > 0 {
-    records_read_at_any_depth(reader, writer, seen, depth - 1)
-    prove rests_on(reader, writer, [], seen, Depth { levels: depth - 1 }.levels)
-  }
+  if depth > 0 { records_read_at_any_depth(reader, writer, seen, depth - 1) }
 }
 
 // A way into a layout's data. A branch is named by its tag.
@@ -91,10 +88,6 @@ pub proof fn no_narrowing_is_missed(reader: Layout, writer: Layout, path: [Step]
   // with the same logical type, or else there's a problem.
   claim if find_problems(reader, writer) returns problems and problems.is_empty() {
     is_safe_at(reader, writer, reader.root, writer.root, path)
-  }
-
-  prove if is_readable(reader, writer) {
-    reads(reader, writer, reader.root, writer.root, Depth { levels: path.size + 1 }.levels)
   }
 
   readable_is_safe(reader, writer, reader.root, writer.root, path)

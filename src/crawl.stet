@@ -185,6 +185,7 @@ fn fetch_history(edit source: Registry, subject: Str, listed: [Int]) -> History 
       versions.has(done) or Registry.layout(_, subject, done) returned none
     }
 
+    // Nothing enters the history but what was fetched.
     invariant every version in versions.versions {
       listed.has(version.number) and was_fetched(subject, version)
     }

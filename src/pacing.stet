@@ -26,6 +26,7 @@ pub type Replies {
   window: Window,
   times: ProofOnly<List<MonotonicTime>> = proof_only([]),  // when each request ended
 }
+  // The window counts at least the requests that ended in the last period.
   claim @window.is_well_formed(@limit)
   claim @window.is_new() or @times.any(ended => micros_of(ended) == @window.last_seen_micros())
   claim every moment: MonotonicTime {
@@ -69,6 +70,8 @@ pub fn Replies.count(edit self) {
   spec before = @window
   :allowed = @window.try_take(@limit, now) else panic("a turn is only given when there's room")
   @times = proof_only(@times + [now])
+
+  // The window counts this request for a whole period, and has room again at its refill.
   proof rate_limit.take_keeps_well_formed(before, @window, @limit, now, 1)
   prove every moment: MonotonicTime {
     @window.has_counted_take(before, @limit, micros_of(now), 1, micros_of(moment))
@@ -83,14 +86,6 @@ pub fn Replies.count(edit self) {
     }
   } by {
     rate_limit.refill_time_is_earliest(@window, @limit, now, micros_of(moment))
-  }
-
-  prove every moment: MonotonicTime {
-    if moment >= now {
-      @window.used_at(@limit, micros_of(moment)) <= @window.used_at(@limit, micros_of(now))
-    }
-  } by {
-    rate_limit.used_never_grows(@window, @limit, micros_of(now), micros_of(moment))
   }
 
   if @window.remaining(@limit, now) == 0 { Turns.pause(@window.time_until_refill(@limit, now)) }

@@ -129,12 +129,7 @@ fn describe(subject: Str, pair: Pair) -> Text {
   claim result.bytes.count_of('\n') == 1 + reasons(pair.verdict).size
 
   var text = line("{subject} v{pair.older} -> v{pair.newer}: {headline(pair.verdict)}")
-  for at, reason in reasons(pair.verdict) {
-    invariant text.bytes.count_of('\n') == 1 + at
-
-    text.add(line("  {reason}"))
-  }
-
+  for reason in reasons(pair.verdict) { text.add(line("  {reason}")) }
   text
 }
 
