@@ -55,8 +55,8 @@
 
 ### Requests
 - Requests go one at a time, evenly spaced. Retries count toward the limit.
-- Retry-After is obeyed with any status, however long it is. A date is measured by whichever clock
-  is behind, ours or the registry's.
+- Retry-After is obeyed with any status, however long it is. A date is measured by both our clock
+  and the registry's, and the longer wait is taken.
 - A 429, or a 503 with Retry-After, is tried again for as long as it takes, with waits that double
   from 1 second to 5 minutes, or longer if it asks. A 429 that gives no delay waits at least one
   whole period of the limit.
