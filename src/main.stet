@@ -56,6 +56,7 @@ fn main() -> u8 {
   // **The exit code is the report's,** or 3 if the report was lost.
   claim every crawl.run returned outcome { result == outcome.code }
   claim if crawl.run failed _ { result == 3 }
+  claim crawl.run called or cli.read<Options> failed _ or configured_registry failed _
 
   // A second count would start from nothing.
   claim pacing.even_turns.calls.size <= 1 and pacing.Replies.new.calls.size <= 1

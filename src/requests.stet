@@ -105,6 +105,7 @@ fn Sender.send_in_turn(edit self, path: Url) -> web.SendResult {
 // `Client.send` would drop the headers of a 200 whose body breaks off, and any Retry-After with
 // them.
 fn send(api: web.Client, path: Url) -> web.SendResult {
+  claim web.Client.open called
   claim every web.Client.open returned call {
     result is :response(response) and response.headers == call.response.headers
   }
