@@ -57,6 +57,26 @@ test "a union with two records of one short name is compatible with itself" {
   expect problems(both, both) == []
 }
 
+fn moved_to_v2(name: Str, fields: [Text]) -> Text {
+  plus(record("v2.{name}", fields), "aliases", "[\"{name}\"]")
+}
+
+test "a union's branch is read by the one that has its name as an alias" {
+  id = field("id", int)
+  before = union([record("shop.Made", [id]), record("bank.Made", [id, field("cents", long)])])
+  after =
+    union([moved_to_v2("shop.Made", [id]), moved_to_v2("bank.Made", [id, field("cents", int)])])
+  expect problems(reader: after, writer: before)
+    == ["v2.bank.Made.cents: written as long, but read as int"]
+}
+
+test "a namesake in a union isn't blamed for a branch that an alias takes" {
+  (shop, bank) = ([field("sku", int)], [field("cents", long)])
+  before = union([record("shop.Made", shop), record("bank.Made", bank)])
+  after = union([moved_to_v2("shop.Made", shop), moved_to_v2("bank.Made", bank)])
+  expect problems(reader: after, writer: before) == []
+}
+
 test "a new symbol needs the reader's enum to have a default" {
   small = enum("Size", ["S"])
   large = enum("Size", ["L", "S"])
