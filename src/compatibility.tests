@@ -193,6 +193,10 @@ fn flat_models() -> List<Model> {
       :symbols(named, ["B", "A"], false),
     ])
     models.push(:fields(named, []))
+    models.push(:either([
+      :fields(Named { space: "c", name: "X" }, []),
+      :fields(named, [Member { name: "a", model: scalar("int") }]),
+    ]))
   }
 
   models.push(:either([:scalar("long", :date), scalar("double")]))
@@ -250,5 +254,38 @@ test "versions that are drawn have just the problems that the model meets" {
     "as record",
   ] {
     expect outcomes.count(found => found.any(problem => problem.contains(words))) >= 5
+  }
+}
+
+// ## Laws, which don't depend on the model's rules
+
+fn moved_name(name: Name) -> Name {
+  Name { full: "v2.{name.full}", aliases: [name.full] + name.aliases }
+}
+
+// Moves every named type to a new namespace, with its old name as an alias.
+fn moved(take layout: Layout) -> Layout {
+  for edit item in layout.types {
+    item.shape = match item.shape {
+      :record(name, fields) => :record(moved_name(name), fields)
+      :enum(name, symbols) => :enum(moved_name(name), symbols)
+      :fixed(name, size) => :fixed(moved_name(name), size)
+      :union(branches) =>
+        :union(Map.of_pairs(branches.map((tag, id) => (tag.replace(" ", " v2."), id))))
+      else => item.shape
+    }
+  }
+
+  layout
+}
+
+test "a reader that moves its types, and keeps their names as aliases, has the same problems" {
+  for seed in 0..1000 {
+    reader = avro.parse(drawing.layout(u64(seed), 1).schema())
+    for version in 1..=2 {
+      writer = avro.parse(drawing.layout(u64(seed), version).schema())
+      found = sorted_problems(moved(reader), writer).map(problem => problem.replace("v2.", ""))
+      expect found.sorted() == sorted_problems(reader, writer)
+    }
   }
 }

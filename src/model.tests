@@ -97,9 +97,18 @@ const promotions = [
   "string>bytes",
 ]
 
+fn is_alias(reader: Named, writer: Named) -> Bool {
+  reader.aliases.any(alias => "{reader.space}.{alias}" == writer.full())
+}
+
 fn is_called(reader: Named, writer: Named) -> Bool {
-  reader.name == writer.name
-    or reader.aliases.any(alias => "{reader.space}.{alias}" == writer.full())
+  reader.name == writer.name or is_alias(reader, writer)
+}
+
+fn is_renamed(reader: Model, written: Model) -> Bool {
+  reader is :bytes(to, _, _) | :symbols(to, _, _) | :fields(to, _)
+    and written is :bytes(from, _, _) | :symbols(from, _, _) | :fields(from, _)
+    and is_alias(to, from)
 }
 
 fn can_decode(reader: Model, written: Model) -> Bool {
@@ -124,6 +133,7 @@ fn read_value(model: Model, top: Model, value: Value, place: Str) -> List<Text> 
   mismatch = "{place}: written as {written.shown()}, but read as {reader.shown()}"
   if reader is :either(models) {
     branch = models.first_where(branch => branch.kind() == written.kind())
+      else models.first_where(branch => is_renamed(branch.resolved(top), written))
       else models.first_where(branch => can_decode(branch.resolved(top), written))
       else return [mismatch]
     return read_value(branch, top, value, place)

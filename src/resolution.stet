@@ -77,7 +77,8 @@ pub spec fn tag_of(shape: Shape) -> [u8] {
   }
 }
 
-// The branch of the very same type is chosen, or else the first that's like it.
+// The branch of the very same type is chosen, or else the first that has its full name as an alias,
+// or else the first that's like it.
 pub spec fn branch_for(
   reader: Layout,
   choices: Map<Text, TypeId>,
@@ -86,11 +87,15 @@ pub spec fn branch_for(
 ) -> TypeId? {
   if choices.get(tag) is some(same) { return same }
   ids = choices.entry_list().map(entry => entry.value)
-  ids[
-    try ids.find_where(
-      id => reader.types.get(id) is some(choice) and is_like(choice.shape, written)
-    )
-  ]
+  renamed = ids.find_where(id => reader.types.get(id) is some(choice) and was_called(choice.shape, written))
+  like = ids.find_where(id => reader.types.get(id) is some(choice) and is_like(choice.shape, written))
+  ids[try (renamed else like)]
+}
+
+spec fn was_called(wanted: Shape, written: Shape) -> Bool {
+  wanted is :record(name, _) | :enum(name, _) | :fixed(name, _)
+    and written is :record(other, _) | :enum(other, _) | :fixed(other, _)
+    and name.aliases.has(other.full)
 }
 
 // The field of the same name is read, or else the first that one of the reader's aliases names.
