@@ -36,7 +36,8 @@
   skipped. A default's outermost value is checked, and not what's inside it.
 - Fields match by name or by the reader's alias. Records, enums and fixed types match by their names
   without the namespace, or by the reader's alias.
-- Every branch of a writer's union has to be readable.
+- Every branch of a writer's union has to be readable. A reader's union reads a type by the branch
+  that has its full name, or else has that as an alias, or else by the first branch that matches.
 - An enum symbol that the reader lacks is a problem, unless the reader's enum has a default.
 - Adding, removing or changing a logical type is incompatible, as is changing a decimal's precision
   or scale, or a fixed type's size.

@@ -165,7 +165,17 @@ fn names_match(wanted: Name, written: Name) -> Bool {
   wanted.unqualified() == written.unqualified() or wanted.aliases.has(written.full)
 }
 
-// The reader's union takes a value by the branch that has its tag, or else the first that matches.
+fn is_renamed(wanted: Shape, written: Shape) -> Bool {
+  match (wanted, written) {
+    (:record(to, _), :record(from, _))
+      | (:enum(to, _), :enum(from, _))
+      | (:fixed(to, _), :fixed(from, _)) => to.aliases.has(from.full)
+    else => false
+  }
+}
+
+// The reader's union takes a value by the branch that has its tag, or else one that has its name as
+// an alias, or else the first that matches. Several branches may share a short name.
 fn choose_branch(reader: Layout, writer: Layout, meeting: Meeting, tag: Str) -> Finding {
   claim if reader.types[meeting.wanted].shape is :union(choices) {
     match resolution.branch_for(reader, choices, tag, writer.types[meeting.written].shape) {
@@ -179,6 +189,7 @@ fn choose_branch(reader: Layout, writer: Layout, meeting: Meeting, tag: Str) -> 
   written = writer.types[meeting.written]
   :union(branches) = wanted.shape else panic("only a union has branches")
   branch = branches.get(tag)
+    else branches.values().first_where(id => is_renamed(reader.types[id].shape, written.shape))
     else branches.values().first_where(id => shapes_match(reader.types[id].shape, written.shape))
     else return type_change(meeting.place, wanted, written)
   depends_on(meeting.place, branch, meeting.written)

@@ -106,9 +106,12 @@ fn is_called(reader: Named, writer: Named) -> Bool {
 }
 
 fn is_renamed(reader: Model, written: Model) -> Bool {
-  reader is :bytes(to, _, _) | :symbols(to, _, _) | :fields(to, _)
-    and written is :bytes(from, _, _) | :symbols(from, _, _) | :fields(from, _)
-    and is_alias(to, from)
+  match (reader, written) {
+    (:bytes(to, _, _), :bytes(from, _, _)) => is_alias(to, from)
+    (:symbols(to, _, _), :symbols(from, _, _)) | (:fields(to, _), :fields(from, _)) =>
+      is_alias(to, from)
+    else => false
+  }
 }
 
 fn can_decode(reader: Model, written: Model) -> Bool {

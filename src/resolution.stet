@@ -87,15 +87,20 @@ pub spec fn branch_for(
 ) -> TypeId? {
   if choices.get(tag) is some(same) { return same }
   ids = choices.entry_list().map(entry => entry.value)
-  renamed = ids.find_where(id => reader.types.get(id) is some(choice) and was_called(choice.shape, written))
-  like = ids.find_where(id => reader.types.get(id) is some(choice) and is_like(choice.shape, written))
+  renamed =
+    ids.find_where(id => reader.types.get(id) is some(choice) and was_called(choice.shape, written))
+  like =
+    ids.find_where(id => reader.types.get(id) is some(choice) and is_like(choice.shape, written))
   ids[try (renamed else like)]
 }
 
 spec fn was_called(wanted: Shape, written: Shape) -> Bool {
-  wanted is :record(name, _) | :enum(name, _) | :fixed(name, _)
-    and written is :record(other, _) | :enum(other, _) | :fixed(other, _)
-    and name.aliases.has(other.full)
+  match wanted {
+    :record(name, _) => written is :record(other, _) and name.aliases.has(other.full)
+    :enum(name, _) => written is :enum(other, _) and name.aliases.has(other.full)
+    :fixed(name, _) => written is :fixed(other, _) and name.aliases.has(other.full)
+    else => false
+  }
 }
 
 // The field of the same name is read, or else the first that one of the reader's aliases names.
