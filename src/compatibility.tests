@@ -102,6 +102,16 @@ test "a size or a logical type can't change" {
   expect problems(cents.replace("2", "3"), cents).size == 1
 }
 
+test "a logical type can't change on a record or an array either" {
+  instant = record("At", [field("ticks", long)])
+  expect problems(
+    plus(instant, "logicalType", `"micros"`),
+    plus(instant, "logicalType", `"millis"`),
+  ) == ["(top level): written as record At (millis), but read as record At (micros)"]
+  expect problems(plus(array(instant), "logicalType", `"map"`), array(instant))
+    == ["(top level): written as array, but read as array (map)"]
+}
+
 fn tree_of(value: Str) -> Text {
   record("Tree", [
     field("value", value),
