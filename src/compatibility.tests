@@ -299,3 +299,18 @@ test "a reader that moves its types, and keeps their names as aliases, has the s
     }
   }
 }
+
+test "adding a logical type to any one type is a problem both ways" {
+  for seed in 0..200 {
+    plain = drawing.layout(u64(seed), 1).schema().replace("logicalType", "doc")
+
+    // A type's object begins this way, and a field's begins with its name.
+    for at in 0..plain.size {
+      if not plain[at..].starts_with(`{"type":`) { continue }
+      marked = plain[..=at] + `"logicalType":"new",` + plain[at + 1..]
+      expect problems(marked, plain).any(problem => problem.ends_with(" (new)"))
+      expect problems(plain, marked).any(problem => problem.contains(" (new), but read as "))
+      expect problems(marked, marked) == []
+    }
+  }
+}
