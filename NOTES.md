@@ -40,7 +40,8 @@
   that has its full name, or else has that as an alias, or else by the first branch that matches.
 - An enum symbol that the reader lacks is a problem, unless the reader's enum has a default.
 - Adding, removing or changing a logical type is incompatible, as is changing a decimal's precision
-  or scale, or a fixed type's size.
+  or scale, or a fixed type's size. A named type has the logical type that it's defined with, and
+  one that's written where the name is used is ignored.
 - A problem is named by its record and field, once however many fields hold that record. `[]` after
   the name means an array's items, and `{}` a map's values.
 - References to other subjects are followed, and each is fetched once.

@@ -27,29 +27,29 @@ fn Parser.add_schema(edit self, schema: Str) -> TypeId {
   }
 }
 
-fn Parser.add(edit self, take shape: Shape, take logical: Text? = none) -> TypeId {
+fn Parser.add(edit self, take shape: Shape, take logical: Text?) -> TypeId {
   @types.push(Type { shape, logical })
   @types.size - 1
 }
 
 fn Parser.add_type(edit self, node: Node, namespace: Str) -> TypeId {
-  match node.value() {
-    :text(name) => @type_named(name, namespace, none)
-    :list(_) => @add_union(node, namespace)
-    else => match node.at("type").text() {
-      "array" => @add(:array(@add_type(node.at("items"), namespace)))
-      "map" => @add(:map(@add_type(node.at("values"), namespace)))
-      "record" | "error" => @add_record(node, read_name(node, namespace))
-      "enum" => {
-        name = read_name(node, namespace)
-        @define(name, :enum(name, read_symbols(node)))
-      }
-      "fixed" => {
-        name = read_name(node, namespace)
-        @define(name, :fixed(name, node.at("size").int(min: 0)), read_logical_type(node))
-      }
-      name => @type_named(name, namespace, read_logical_type(node))
+  if node.value() is :text(name) { return @type_named(name, namespace, none) }
+  if node.value() is :list(_) { return @add_union(node, namespace) }
+
+  logical = read_logical_type(node)
+  match node.at("type").text() {
+    "array" => @add(:array(@add_type(node.at("items"), namespace)), logical)
+    "map" => @add(:map(@add_type(node.at("values"), namespace)), logical)
+    "record" | "error" => @add_record(node, read_name(node, namespace), logical)
+    "enum" => {
+      name = read_name(node, namespace)
+      @define(name, :enum(name, read_symbols(node)), logical)
     }
+    "fixed" => {
+      name = read_name(node, namespace)
+      @define(name, :fixed(name, node.at("size").int(min: 0)), logical)
+    }
+    name => @type_named(name, namespace, logical)
   }
 }
 
@@ -62,7 +62,7 @@ fn Parser.type_named(edit self, name: Str, namespace: Str, take logical: Text?) 
     else fail InvalidSchema { reason: "the type {name} isn't defined" }
 }
 
-fn Parser.define(edit self, name: Name, take shape: Shape, take logical: Text? = none) -> TypeId {
+fn Parser.define(edit self, name: Name, take shape: Shape, take logical: Text?) -> TypeId {
   if @ids_by_name.has(name.full) {
     fail InvalidSchema { reason: "the type {name.full} is defined twice" }
   }
@@ -82,12 +82,12 @@ fn Parser.add_union(edit self, node: Node, namespace: Str) -> TypeId {
     branches[tag] = id
   }
 
-  @add(:union(branches))
+  @add(:union(branches), none)
 }
 
-fn Parser.add_record(edit self, node: Node, name: Name) -> TypeId {
+fn Parser.add_record(edit self, node: Node, name: Name, take logical: Text?) -> TypeId {
   // The record is defined before its fields are read, so that they can refer to it.
-  id = @define(name, :record(name, Map()))
+  id = @define(name, :record(name, Map()), logical)
   var fields = Map<Text, Field>()
   for field in node.at("fields").items() {
     field_name = field.at("name").text(min: 1)
