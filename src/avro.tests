@@ -26,6 +26,14 @@ test "each kind of type is read" {
     == "bytes (decimal(9, 0))"
 }
 
+// Avro says that a logical type which isn't valid leaves its schema valid.
+test "a logical type that isn't well formed is kept as it's written" {
+  expect root_of(`{"type": "bytes", "logicalType": "decimal", "precision": "9", "scale": "2"}`)
+    == `bytes (decimal("9", "2"))`
+  expect root_of(`{"type": "bytes", "logicalType": "decimal"}`) == "bytes (decimal(none, 0))"
+  expect root_of(`{"type": "int", "logicalType": 5}`) == "int (5)"
+}
+
 test "names take the enclosing namespace, and a record can refer to itself" {
   layout = parse("""
     \{"type": "record", "name": "shop.Order", "namespace": "ignored", "fields": [
