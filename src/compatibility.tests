@@ -1,3 +1,4 @@
+import json
 import ./avro
 import ./drawing
 import ./model { Meaning, Member, Model, Named }
@@ -313,4 +314,23 @@ test "adding a logical type to any one type is a problem both ways" {
       expect problems(marked, marked) == []
     }
   }
+}
+
+fn decimal_with(attribute: Str, value: Str) -> Text {
+  var schema = `{"type": "bytes"}`
+  for (name, usual) in [("logicalType", `"decimal"`), ("precision", "9"), ("scale", "2")] {
+    schema = plus(schema, name, if name == attribute { value } else { usual })
+  }
+
+  schema
+}
+
+test "whatever a logical type's attributes hold, it reads itself and no other" (
+  sample: json.Sample,
+) {
+  attribute = each("logicalType", "precision", "scale")
+  usual = decimal_with("", "")
+  odd = decimal_with(attribute, sample.tree().json())
+  expect problems(odd, odd) == []
+  expect problems(odd, usual).is_empty() == (odd == usual)
 }
