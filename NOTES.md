@@ -41,7 +41,8 @@
 - An enum symbol that the reader lacks is a problem, unless the reader's enum has a default.
 - Adding, removing or changing a logical type is incompatible, as is changing a decimal's precision
   or scale, or a fixed type's size. A named type has the logical type that it's defined with, and
-  one that's written where the name is used is ignored.
+  one that's written where the name is used is ignored. A logical type that's unknown or isn't well
+  formed is compared as it's written.
 - A problem is named by its record and field, once however many fields hold that record. `[]` after
   the name means an array's items, and `{}` a map's values.
 - References to other subjects are followed, and each is fetched once.

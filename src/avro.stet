@@ -138,10 +138,16 @@ fn read_symbols(node: Node) -> Symbols {
   Symbols { names, has_default }
 }
 
+// A schema is valid whatever these attributes hold, so they're kept for comparing and not checked.
 fn read_logical_type(node: Node) -> Text? {
-  name = try node.at("logicalType").opt_text()
+  kind = node.at("logicalType")
+  name = kind.as_text() else return json_of(kind)
   if name != "decimal" { return name }
-  "decimal({node.at("precision").int()}, {node.at("scale").opt_int() else 0})"
+  "decimal({json_of(node.at("precision")) else "none"}, {json_of(node.at("scale")) else "0"})"
+}
+
+fn json_of(node: Node) -> Text? {
+  if node.has_value() { node.json() } else { none }
 }
 
 fn qualify(name: Str, namespace: Str) -> Text {
