@@ -1,4 +1,5 @@
 import json
+import random
 import ./avro
 import ./drawing
 import ./model { Meaning, Member, Model, Named }
@@ -276,6 +277,20 @@ test "versions that are drawn have just the problems that the model meets" {
   ] {
     expect outcomes.count(found => found.any(problem => problem.contains(words))) >= 5
   }
+}
+
+test "a new field is compatible exactly if the model can build its drawn default" {
+  var rng = random.new(1), built = 0
+  for seed in 0..3000 {
+    layout = drawing.layout(u64(seed), 1)
+    default = drawing.default(layout, layout, edit rng)
+    reader = record("New", [plus(field("added", layout.schema()), "default", default)])
+    can_build = model.can_build(json.parse(default).root(), layout, layout)
+    expect problems(reader, writer: record("New", [])).is_empty() == can_build
+    if can_build { built += 1 }
+  }
+
+  expect 1000 < built < 2000
 }
 
 // ## Laws, which don't depend on the model's rules

@@ -1,4 +1,5 @@
-// Draws layouts at random, in versions that differ by a few edits.
+// Draws layouts at random, in versions that differ by a few edits, and defaults for them.
+import json
 import random { Rng }
 import ./model { Meaning, Member, Model, Named }
 
@@ -81,4 +82,26 @@ fn Artist.draw_record(edit self, place: Place, named: Named, edit usual: Rng) ->
   }
 
   :fields(named, members)
+}
+
+const stray_values = ["null", "true", "0", `""`, `"A"`, "[]", `{}`]
+
+// Returns JSON that's shaped like `model`, apart from a few fields left out and stray values.
+pub fn default(model: Model, top: Model, edit rng: Rng, depth: Int = 0) -> Text {
+  if depth > 5 or rng.below(12) == 0 { return stray_values[rng.below(stray_values.size)] }
+  match model.resolved(top) {
+    :either(models) => default(models[rng.below(models.size)], top, edit rng, depth)
+    :list(item) => json.raw_list(List.filled_by(rng.below(3), _ => default(item, top, edit rng, depth + 1)))
+    :table(item) => json.object().raw("f0", default(item, top, edit rng, depth + 1)).finish()
+    :fields(_, members) => {
+      var object = json.object()
+      for member in members {
+        if rng.below(6) == 0 { continue }
+        object = object.raw(member.name, default(member.model, top, edit rng, depth + 1))
+      }
+
+      object.finish()
+    }
+    else => model.default()
+  }
 }

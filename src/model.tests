@@ -1,6 +1,6 @@
 // A model that asks the spec's question directly: it lists the kinds of value that one layout can
 // write, and tries to read each of them with the other. It shares no code with the crawler.
-import json
+import json { Node }
 import ./schemas { array, enum, field, map, plus, record, union }
 
 pub data Named { space: Text, name: Text, aliases: List<Text> = [] }
@@ -62,7 +62,7 @@ fn Model.find_record(self, full: Str) -> Model? {
   inner.filter_map(model => model.find_record(full)).first()
 }
 
-fn Model.resolved(self, top: Model) -> Model {
+pub fn Model.resolved(self, top: Model) -> Model {
   :again(full) = self else return self
   top.find_record(full) else panic("a model only names its own records")
 }
@@ -159,7 +159,7 @@ fn read_member(member: Member, top: Model, row: Value, place: Str) -> List<Text>
   :fields(_, sent) = row.written else panic("only a record is read as a record")
   names = [member.name] + member.aliases
   source = names.first_where(name => sent.any(other => other.name == name)) else {
-    if member.has_default { return [] }
+    if can_fill(member, top, place, []) { return [] }
     return ["{place}: not written, but read as {member.model.shown()} with no default"]
   }
 
@@ -174,6 +174,32 @@ fn read_member(member: Member, top: Model, row: Value, place: Str) -> List<Text>
 pub fn failures(reader: Model, writer: Model, depth: Int) -> List<Text> {
   values = values_of(writer, writer, depth)
   Set.of(values.flat_map(value => read_value(reader, reader, value, "(top level)"))).keys().sorted()
+}
+
+// ## Building defaults
+
+// `begun` has the fields that are being filled already, since a default that needs itself never ends.
+fn can_fill(member: Member, top: Model, place: Str, begun: List<Text>) -> Bool {
+  if not member.has_default or begun.has(place) { return false }
+  can_build(json.parse(member.model.default()).root(), member.model, top, begun + [Text(place)])
+}
+
+pub fn can_build(given: Node, model: Model, top: Model, begun: List<Text> = []) -> Bool {
+  match (model.resolved(top), given.value()) {
+    (:either(models), _) => models.any(branch => can_build(given, branch, top, begun))
+    (:scalar("null", _), :null) | (:scalar("boolean", _), :bool(_)) => true
+    (:scalar("int" | "long" | "float" | "double", _), :number(_)) => true
+    (:scalar("string" | "bytes", _) | :bytes(_, _, _), :text(_)) => true
+    (:symbols(_, names, _), :text(name)) => names.has(name)
+    (:list(item), :list(held)) => held.all(inner => can_build(inner, item, top, begun))
+    (:table(item), :object(held)) => held.all(inner => can_build(inner.value, item, top, begun))
+    (:fields(named, members), :object(_)) => members.all(member => {
+      inner = given.at(member.name)
+      if inner.value() is :missing { return can_fill(member, top, "{named.full()}.{member.name}", begun) }
+      can_build(inner, member.model, top, begun)
+    })
+    else => false
+  }
 }
 
 // ## As Avro
@@ -203,7 +229,7 @@ fn Member.schema(self) -> Text {
   if @has_default { plus(plain, "default", @model.default()) } else { plain }
 }
 
-fn Model.default(self) -> Text {
+pub fn Model.default(self) -> Text {
   match self {
     :scalar("null", _) => "null"
     :scalar("boolean", _) => "true"
