@@ -1,5 +1,6 @@
 // Reads an Avro schema, which is JSON, into a Layout.
 import json { Node }
+import ./defaults { Default }
 import ./layouts { Field, Layout, Name, Shape, Symbols, Type, TypeId }
 import ./primitives { Primitive }
 
@@ -13,10 +14,17 @@ pub fn parse(schema: Str, imports: [Text] = []) -> Layout {
   var parser = Parser {}
   for imported in imports { _ = parser.add_schema(imported) }
   root = parser.add_schema(schema)
+
+  // A default may hold the very record that it's in, so none is judged until all have been read.
+  defaults.mark_usable(edit parser.types, parser.defaults)
   Layout { types: parser.types, root }
 }
 
-type Parser { types: List<Type> = [], ids_by_name: Map<Text, TypeId> = Map() }
+type Parser {
+  types: List<Type> = [],
+  ids_by_name: Map<Text, TypeId> = Map(),
+  defaults: List<Default> = [],
+}
 
 fn Parser.add_schema(edit self, schema: Str) -> TypeId {
   {
@@ -96,30 +104,15 @@ fn Parser.add_record(edit self, node: Node, name: Name, take logical: Text?) -> 
     }
 
     type_id = @add_type(field.at("type"), namespace_of(name.full))
-    has_default = @is_value_of(field.at("default"), type_id)
-    fields[field_name] = Field { type_id, aliases: read_aliases(field), has_default }
+    fields[field_name] = Field { type_id, aliases: read_aliases(field), has_default: false }
+    default = field.at("default")
+    if default.value() is not :missing {
+      @defaults.push(Default { record: id, field: field_name, value: default.tree() })
+    }
   }
 
   @types[id].shape = :record(name, fields)
   id
-}
-
-// Registries accept a default of the wrong type, such as null for an int, but a reader can't use
-// one. This doesn't look inside a list or an object.
-fn Parser.is_value_of(self, node: Node, id: TypeId) -> Bool {
-  match @types[id].shape {
-    :primitive(:null) => node.value() is :null
-    :primitive(:boolean) => node.value() is :bool(_)
-    :primitive(:int) => node.as_int() is some(n) and i32.of(n) is not none
-    :primitive(:long) => node.as_int() is not none
-    :primitive(:float | :double) =>
-      node.value() is :number(_) | :text("NaN" | "Infinity" | "-Infinity")
-    :primitive(:string | :bytes) | :fixed(_, _) => node.value() is :text(_)
-    :enum(_, symbols) => node.as_text() is some(symbol) and symbols.names.has(symbol)
-    :array(_) => node.value() is :list(_)
-    :map(_) | :record(_, _) => node.value() is :object(_)
-    :union(branches) => branches.any((_, branch) => @is_value_of(node, branch))
-  }
 }
 
 fn read_name(node: Node, enclosing_namespace: Str) -> Name {

@@ -72,6 +72,24 @@ test has_default {
   `{"type": "enum", "name": "E", "symbols": ["A"]}`, `"B"` => false
 }
 
+test "a default may rely on a later one, but not on itself" {
+  fields = fields_of(parse("""
+    \{"type": "record", "name": "R", "fields": [
+      \{"name": "kids", "type": \{"type": "array", "items": "R"\}, "default": [\{"kids": [], "up": null\}]\},
+      \{"name": "up", "type": ["R", "null"], "default": \{\}\},
+      \{"name": "age", "type": "int", "default": 0\}
+    ]\}
+    """))
+  expect fields["kids"].has_default and not fields["up"].has_default
+}
+
+test "a default that could be read in trillions of ways is judged at once" {
+  either = `[{"type": "map", "values": ["R", {"type": "map", "values": "R"}, "null"]}, "R"]`
+  for (leaf, is_usable) in [("null", true), ("7", false)] {
+    expect has_default(either, `{"f": `.repeat(121) + leaf + "\}".repeat(121)) == is_usable
+  }
+}
+
 test "a field that may be null has no default unless it says so" {
   schema = `{"type": "record", "name": "R", "fields": [{"name": "f", "type": ["null", "int"]}]}`
   expect not fields_of(parse(schema))["f"].has_default

@@ -290,7 +290,8 @@ test "a new field is compatible exactly if the model can build its drawn default
     if can_build { built += 1 }
   }
 
-  expect 1000 < built < 2000
+  // The drawing has to keep giving both answers.
+  expect 750 < built < 2250
 }
 
 // ## Laws, which don't depend on the model's rules

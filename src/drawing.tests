@@ -91,7 +91,8 @@ pub fn default(model: Model, top: Model, edit rng: Rng, depth: Int = 0) -> Text 
   if depth > 5 or rng.below(12) == 0 { return stray_values[rng.below(stray_values.size)] }
   match model.resolved(top) {
     :either(models) => default(models[rng.below(models.size)], top, edit rng, depth)
-    :list(item) => json.raw_list(List.filled_by(rng.below(3), _ => default(item, top, edit rng, depth + 1)))
+    :list(item) =>
+      json.raw_list(List.filled_by(rng.below(3), _ => default(item, top, edit rng, depth + 1)))
     :table(item) => json.object().raw("f0", default(item, top, edit rng, depth + 1)).finish()
     :fields(_, members) => {
       var object = json.object()

@@ -178,7 +178,8 @@ pub fn failures(reader: Model, writer: Model, depth: Int) -> List<Text> {
 
 // ## Building defaults
 
-// `begun` has the fields that are being filled already, since a default that needs itself never ends.
+// `begun` has the fields that are being filled already, since a default that needs itself never
+// ends.
 fn can_fill(member: Member, top: Model, place: Str, begun: List<Text>) -> Bool {
   if not member.has_default or begun.has(place) { return false }
   can_build(json.parse(member.model.default()).root(), member.model, top, begun + [Text(place)])
@@ -195,7 +196,10 @@ pub fn can_build(given: Node, model: Model, top: Model, begun: List<Text> = []) 
     (:table(item), :object(held)) => held.all(inner => can_build(inner.value, item, top, begun))
     (:fields(named, members), :object(_)) => members.all(member => {
       inner = given.at(member.name)
-      if inner.value() is :missing { return can_fill(member, top, "{named.full()}.{member.name}", begun) }
+      if inner.value() is :missing {
+        return can_fill(member, top, "{named.full()}.{member.name}", begun)
+      }
+
       can_build(inner, member.model, top, begun)
     })
     else => false

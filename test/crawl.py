@@ -108,6 +108,16 @@ def test_large_layouts():
     assert len(lines) == 100_004, len(lines)
 
 
+def test_deep_default():
+    schema = '{"type":"array","items":' * 9000 + '"int"' + "}" * 9000
+    subjects = {}
+    for name, leaf in (("right", "1"), ("wrong", "null")):
+        default = "[" * 9000 + leaf + "]" * 9000
+        subjects[name] = [record("R", []), record("R", [f'{schema},"default":{default}'])]
+    lines = crawl(subjects, limit=1000)
+    assert lines[:2] == ["right v1 -> v2: compatible", "wrong v1 -> v2: INCOMPATIBLE backward"], lines
+
+
 def test_lost_report():
     read_end, write_end = os.pipe()
     os.close(read_end)
@@ -120,3 +130,4 @@ test_pacing()
 test_lost_report()
 test_many_subjects()
 test_large_layouts()
+test_deep_default()
