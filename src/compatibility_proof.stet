@@ -75,6 +75,11 @@ spec fn is_safe_change(from: Primitive, to: Primitive) -> Bool {
     or (numbers.find(from) is some(narrow) and numbers.find(to) is some(wide) and narrow < wide)
 }
 
+// **Each allowed widening is accepted,** and no other change.
+claim every from: Primitive, to: Primitive {
+  (from == to or widens(from, to)) == is_safe_change(from, to)
+}
+
 spec fn is_safe_at(reader: Layout, writer: Layout, to: TypeId, from: TypeId, path: [Step]) -> Bool {
   wanted = type_at(reader, to, path) else return true
   written = type_at(writer, from, path) else return true

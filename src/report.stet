@@ -172,5 +172,9 @@ fn reasons(verdict: Verdict) -> List<Text> {
 fn line(text: Str) -> Text {
   claim result.ends_with("\n") and result.bytes.count_of('\n') == 1
 
+  // **Nothing is left out of it,** and text that's safe to print isn't changed.
+  claim result.char_count() == text.char_count() + 1
+  claim result == text + "\n" or text.chars.remaining().any(c => c.is_unsafe_to_print())
+
   printf.replace_control_chars(text) + "\n"
 }

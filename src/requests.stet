@@ -77,6 +77,7 @@ fn Sender.send_in_turn(edit self, path: Url) -> web.SendResult {
   // **Each request has its own turn, is counted, and has its pause passed on.**
   claim before send(_, _) { rate_limit.wait_for_turn returned _ }
   claim web.Http.send.calls.size <= 1
+  claim any send(_, _) returned sent { identical(result, sent) }
   claim Replies.count called
   claim after pause_in(_) returned some(duration) { Turns.pause(duration) called }
 
@@ -105,16 +106,27 @@ fn Sender.send_in_turn(edit self, path: Url) -> web.SendResult {
 // `Client.send` would drop the headers of a 200 whose body breaks off, and any Retry-After with
 // them.
 fn send(api: web.Client, path: Url) -> web.SendResult {
+  // **The status and the headers are the registry's own,** whether or not it's a 2xx.
   claim web.Client.open called
+  claim every web.Client.open failed sent { identical(result, sent) }
   claim every web.Client.open returned call {
-    result is :response(response) and response.headers == call.response.headers
+    result is :response(response)
+      and response.status == call.response.status
+      and response.headers == call.response.headers
   }
 
   var call = api.open(path, single_get, time_limit) catch sent { return sent }
+  status = call.response.status  // The library doesn't promise that `next` leaves it alone.
   var body = List<u8>(), piece = List<u8>()
   loop {
-    has_more = call.next(edit piece) catch _ { return :response(call.response) }
-    if not has_more { return :response(web.Response { ..call.response, body }) }
+    has_more = call.next(edit piece) catch _ {
+      return :response(web.Response { ..call.response, status })
+    }
+
+    if not has_more {
+      return :response(web.Response { ..call.response, status, body })
+    }
+
     body.extend(piece)
   }
 }
