@@ -16,7 +16,23 @@
 - **What if every subject is deleted while the list is being read?** The pages then look like those
   of a registry that has begun to send only empty ones, so the check is reported as incomplete.
 - **How many empty pages may come first?** Two. An empty registry may cost only three requests, so
-  three empty pages at the start pass for one.
+  three empty pages at the start pass for one, and the crawl exits with 0. It could exit with 3.
+- **Can a listed subject have no versions?** An empty list of them is believed at once, so the
+  subject has no pair and the crawl can exit with 0. It could be asked for again, or `NOT CHECKED`.
+- **How long is a Retry-After that isn't valid HTTP?** One such as `30, 30`, or a date in `UTC` or
+  ISO form, counts as giving no delay, so the next request may fall in the pause that was meant. It
+  could be read leniently, or taken as a long wait.
+- **Whose Avro rules hold where readers differ?** These pass as compatible, though some readers fail
+  on them: a union's default that isn't of its first branch, a fixed type's default of the wrong
+  length, and one written field that fills two of the reader's through aliases.
+- **May a union's record be read as its namesake?** With no alias, `bank.Made` is read by the first
+  branch called `Made`, even `shop.Made`, as Avro says. It could be a problem if there are several.
+- **What if references define one type twice,** as two versions of one subject do? The pair is
+  `UNDECIDED`, and not judged by either definition.
+- **What if the registry ignores `offset`,** and sends its whole list each time? That looks like one
+  page that repeats, so its subjects are checked, but the crawl always exits with 3.
+- **How long should an outage be waited out?** About four minutes of errors stop the crawl, which
+  can't be resumed. So does a 403 for just one subject.
 
 ## Rules that must always hold
 1. A layout is backward and forward compatible with itself.
@@ -46,7 +62,8 @@
   formed is compared as it's written.
 - A problem is named by its record and field, once however many fields hold that record. `[]` after
   the name means an array's items, and `{}` a map's values.
-- References to other subjects are followed, and each is fetched once.
+- References to other subjects are followed, and each is fetched once. One that couldn't be fetched
+  is asked for again by the next version that needs it.
 
 ### The report
 - Subjects are sorted by name. Control characters in names are replaced.
@@ -54,7 +71,8 @@
   A subject or a version that's deleted during the crawl is left out.
 - A version that can't be fetched, or isn't valid Avro, makes both of its pairs `UNDECIDED`. That
   includes Protobuf and JSON Schema, and JSON nested more than 10,000 levels deep.
-- A subject with one version has no pair, and its schema isn't fetched.
+- A subject with one version has no pair, and its schema isn't fetched. It's only counted in the
+  summary.
 - A crawl that's stopped can't be resumed. The next run starts from the beginning.
 
 ### Requests
