@@ -11,6 +11,8 @@ pub fn record(name: Str, fields: [Text]) -> Text {
 }
 
 pub fn field(name: Str, schema: Str) -> Text {
+  require json.RawJson.read_json(schema) is not none
+
   json.object().text("name", name).raw("type", schema).finish()
 }
 
