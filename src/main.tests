@@ -1,8 +1,9 @@
 // These tests run the real main against a fake registry, on a simulated network and clock.
 import json
+import time
 import server/scenarios {
-  Behavior, CommandResult, FakeResponse, PeerRequest, Peers, checkpoint, peer_address, run_command,
-  set_peer, set_peer_behavior, set_peer_deadline, wait,
+  Behavior, CommandResult, FakeResponse, PeerRequest, Peers, checkpoint, move_clock, peer_address,
+  run_command, set_peer, set_peer_behavior, set_peer_deadline, wait,
 }
 import ./pages { Pager, Reply, in_rotation }
 import ./schemas { field, int, long, record, string }
@@ -11,23 +12,29 @@ with scenarios
 
 // ## The fake registry
 
-// Every request has to keep to three a second, and to any pause. An empty schema stands for a
+// Every request has to keep to the limit, and to any pause. An empty schema stands for a
 // version that's deleted after it's listed, and a subject with no versions is deleted too.
 shared type FakeRegistry {
   subjects: Map<Text, List<Text>> = Map(),
   references: Map<Text, Text> = Map(),  // JSON, by the schema that has them
+  per_second: Int = 3,
   arrivals: List<Moment> = [],
   paused_until: Moment = Moment.epoch(),
   throttled: List<Int> = [],  // which requests get a 429, counting from 1
   repeated: List<Int> = [],   // which requests for a page get the last page again
   last_page: Text = "",
   pager: Pager? = none,  // gives pages of the size that's asked for, in place of `page`
+  odd_lists: List<FakeResponse> = [],  // the first replies to requests for a list of versions
+  lists_asked: List<Size> = [],  // where those requests are in `arrivals`, whatever they got
 }
 
 FakeRegistry is Peers {
   fn respond(edit self, request: PeerRequest) -> FakeResponse {
     expect request.at >= @paused_until
-    if @arrivals.size >= 3 { expect request.at - @arrivals[@arrivals.size - 3] >= 1s }
+    if @arrivals.size >= @per_second {
+      expect request.at - @arrivals[@arrivals.size - @per_second] >= 1s
+    }
+
     @arrivals.push(request.at)
     if @throttled.has(@arrivals.size) {
       @paused_until = request.at + 90s
@@ -45,7 +52,10 @@ FakeRegistry is Peers {
         if not repeats { @last_page = page(@subjects.keys(), request) }
         FakeResponse { body: @last_page }
       }
-      ["GET", "subjects", subject, "versions"] => version_list(@subjects[subject].size)
+      ["GET", "subjects", subject, "versions"] => {
+        @lists_asked.push(@arrivals.size - 1)
+        @odd_lists.get(@lists_asked.size - 1) else version_list(@subjects[subject].size)
+      }
       ["GET", "subjects", subject, "versions", digits] => {
         number = digits.to_int() else panic("a version is a number")
         schema = @subjects[subject][number - 1]
@@ -252,6 +262,71 @@ test "a whole list is complete when the overlap keeps changing" {
 test "the check is incomplete if only the first page is ever sent" {
   later = each(Reply.empty, Reply.repeat)
   expect_only_first_page([Reply.right] + in_rotation([later]))
+}
+
+// ## Odd replies to the request for a subject's versions
+
+fn order_with_id(id: Str) -> Text { record("Order", [field("id", id)]) }
+
+// Crawls a registry whose one pair is incompatible, from 13:00:00 on 7 January 2027.
+fn expect_right_report(odd_lists: [FakeResponse], options: Str = "") -> CommandResult {
+  var run = CommandResult {}
+  Peers.per_second = 1000
+  Peers.odd_lists = odd_lists
+  with_registry([("orders", [order_with_id(long), order_with_id(int)])], () => {
+    move_clock(one_o_clock() - Clock.now())
+    run = run_command("--limit 1000 {options}")
+  })
+
+  expect run.exit_code == 1
+  expect run.stdout.lines() == [
+    "orders v1 -> v2: INCOMPATIBLE backward",
+    "  backward: Order.id: written as long, but read as int",
+    "1 subject, 1 pair: 0 compatible, 1 incompatible, 0 undecided.",
+  ]
+  run
+}
+
+fn one_o_clock() -> Moment {
+  time.parse("2027-01-07T13:00:00Z") else panic("this is a valid time")
+}
+
+// Whether the request after this one for a list of versions waited that long, and little longer.
+fn is_followed_by_pause(list: Int, duration: Duration) -> Bool {
+  at = Peers.lists_asked[list]
+  duration <= Peers.arrivals[at + 1] - Peers.arrivals[at] < duration + 100ms
+}
+
+fn asking_to_wait(status: Int, value: Str) -> FakeResponse {
+  FakeResponse { status, headers: [("retry-after", value)], body: "[1, 2]" }
+}
+
+test "of several numbers in one Retry-After, the largest counts" {
+  (status, value) = each((429, "3, 3"), (429, "2,3"), (200, "3, 2"))
+  _ = expect_right_report([asking_to_wait(status, value)])
+  expect is_followed_by_pause(0, 3s)
+}
+
+test "a date in UTC or ISO form is waited for" {
+  value = each("Thu, 07 Jan 2027 13:00:04 UTC", "2027-01-07T13:00:04Z", "2027-01-07T08:00:04-05:00")
+  var reply = asking_to_wait(429, value)
+  reply.headers.push(("date", "Thu, 07 Jan 2027 13:00:00 GMT"))
+  _ = expect_right_report([reply])
+  expect 4s <= Peers.arrivals[Peers.lists_asked[0] + 1] - one_o_clock() < 4.1s
+}
+
+test "a Retry-After that can't be read is quoted, and pauses for five minutes or a longer period" {
+  value = each("soon", "")
+  (options, duration) = each(("", 5m), ("--per 10m", 10m))
+  run = expect_right_report([asking_to_wait(each(429, 200), value)], options)
+  expect is_followed_by_pause(0, duration)
+  expect run.stderr.lines().filter(line => line.contains("Retry-After"))
+    == ["the registry's Retry-After \"{value}\" can't be read, so pausing for {duration}"]
+}
+
+test "a 429 that asks for no wait still gets a second" {
+  _ = expect_right_report([asking_to_wait(429, "0")])
+  expect is_followed_by_pause(0, 1s)
 }
 
 // ## References
