@@ -94,6 +94,10 @@ pub fn Replies.count(edit self) {
 // Returns the longest wait that a response's Retry-After headers ask for. A date is measured by
 // both our clock and the registry's, so a wrong clock can't cut the pause short.
 pub fn requested_pause(headers: web.Headers, now: Moment) -> Duration? {
+  // **Any Retry-After gives a pause,** whatever bytes it holds.
+  claim (result is not none)
+    == headers.raw().any(((name, _)) => name.equals_no_case_ascii("retry-after"))
+
   // **The pause is as long as each header asks,** by our clock and by the registry's.
   claim every value in headers.all("retry-after") {
     if time.parse_retry_after(value, now, forever) is some(asked) {

@@ -2,6 +2,7 @@
 import client
 import fake_net
 import test_peers { Step, with_peers }
+import zone
 
 with fake_net, Http = client.new_pool(quiet: true)
 
@@ -115,4 +116,81 @@ test "only the registry's own 404 means that something doesn't exist" {
     == ["none"]
   expect run([reply(404, body: each(`{"error_code": 404}`, "<html>"))]).results
     == [`refused("the registry answered with status 404")`]
+}
+
+// ## Retry-After, however it's written
+
+type Seconds = Int where 1 <= it <= 2000
+type OffsetHours = Int where -12 <= it <= 14
+
+table DateForm | pattern: Str {
+  usual        | "%a, %d %b %Y %T"
+  obsolete     | "%A, %d-%b-%y %T"
+}
+
+table IsoForm | pattern: Str    | colon: Str {
+  extended    | "%FT%T"         | ":"
+  basic       | "%Y%m%dT%H%M%S" | ""
+}
+
+// A way to ask for some seconds.
+type Wording =
+  | number
+  | numbers(before: List<Seconds>, after: List<Seconds>, is_spaced: Bool)
+  | http_date(DateForm, is_utc: Bool)
+  | iso_date(IsoForm, OffsetHours)
+
+// `damage` is put after the value, and leaves it unreadable.
+data Header { seconds: Seconds, wording: Wording, damage: List<u8>? }
+type Headers = List<Header> where 1 <= it.size <= 3
+
+// The registry's clock is far behind ours, so a date is only in the future by its Date header.
+const registry_now = Moment.from_ms(600_000_000_000)
+
+fn worded(seconds: Int, wording: Wording) -> Text {
+  end = registry_now + seconds * 1s
+  match wording {
+    :number => "{seconds}"
+    :numbers(before, after, is_spaced) => {
+      all = before.map(n => "{min(n, seconds)}")
+        + ["{seconds}"]
+        + after.map(n => "{min(n, seconds)}")
+      all.join(if is_spaced { " , " } else { "," })
+    }
+    :http_date(form, is_utc) => zone.format(form.pattern, end)
+      + if is_utc { " UTC" } else { " GMT" }
+    :iso_date(form, 0) => zone.format(form.pattern, end) + "Z"
+    :iso_date(form, hours) => {
+      offset = "{if hours < 0 { "-" } else { "+" }}{hours.abs().zero_pad(2)}{form.colon}00"
+      zone.format(form.pattern, end + hours * 1h) + offset
+    }
+  }
+}
+
+fn Header.line(self) -> List<u8> {
+  // A control character would spoil the whole reply, and not just this header.
+  ending = @damage.map(bytes => concat(["?", bytes.filter(byte => byte >= ' ' and byte != 0x7f)]))
+  concat(["Retry-After: ", worded(@seconds, @wording), ending else [], "\r\n"])
+}
+
+test "a reply is followed by the longest wait that its headers ask for, however they're written" (
+  headers: Headers,
+  date: Wording,
+  has_long_period: Bool,
+) {
+  (status, gets) = each((200, 2), (404, 2), (429, 1), (500, 1), (503, 1))
+  sent_at =
+    worded(0, if date is :number | :numbers(_, _, _) { :http_date(:usual, false) } else { date })
+  odd = concat([
+    "HTTP/1.1 {status} X\r\ndate: {sent_at}\r\n",
+    headers.flat_map(header => header.line()),
+    "content-length: 1\r\n\r\n7",
+  ])
+
+  limit = WindowLimit { n: 6000, per: if has_long_period { 10m } else { 1m } }
+  seen = run([[Step { after_ms: reply_ms, action: :send(odd) }], reply(200)], gets, limit)
+  unreadable = if has_long_period { 10m } else { 5m }
+  waits =
+    headers.map(header => if header.damage is none { header.seconds * 1s } else { unreadable })
+  expect paused_for(seen.gaps[0], waits.max() else panic("there's at least one header"))
 }
