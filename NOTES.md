@@ -19,9 +19,6 @@
   three empty pages at the start pass for one, and the crawl exits with 0. It could exit with 3.
 - **Can a listed subject have no versions?** An empty list of them is believed at once, so the
   subject has no pair and the crawl can exit with 0. It could be asked for again, or `NOT CHECKED`.
-- **How long is a Retry-After that isn't valid HTTP?** One such as `30, 30`, or a date in `UTC` or
-  ISO form, counts as giving no delay, so the next request may fall in the pause that was meant. It
-  could be read leniently, or taken as a long wait.
 - **Whose Avro rules hold where readers differ?** These pass as compatible, though some readers fail
   on them: a union's default that isn't of its first branch, a fixed type's default of the wrong
   length, and one written field that fills two of the reader's through aliases.
@@ -38,7 +35,8 @@
 1. A layout is backward and forward compatible with itself.
 2. A type change is accepted only along an allowed widening, and never in reverse.
 3. Each adjacent pair of versions is in the report exactly once, even when pages overlap or repeat.
-4. No request is sent during a pause that the registry asked for.
+4. No request is sent during a pause that the registry asked for. A reply with a Retry-After is never
+   followed by a request before the wait that the rules below give it.
 5. Requests never reach the registry faster than its limit.
 6. A crawl that couldn't check something, or may have missed subjects, says so, and never passes for
    a clean one.
@@ -77,10 +75,15 @@
 
 ### Requests
 - Requests go one at a time, evenly spaced. Retries count toward the limit.
-- Retry-After is obeyed with any status, however long it is. A date is measured by both our clock
-  and the registry's, and the longer wait is taken.
+- Retry-After is obeyed with any status, however long it is. It may be a number of seconds, several
+  joined by commas, an HTTP date in `GMT` or `UTC`, or an ISO 8601 date and time with `Z` or an
+  offset. Of several numbers, or several headers, the longest wait counts.
+- A date is measured by both our clock and the registry's, and the longer wait is taken. The
+  registry's clock is its Date header, in any of the same forms.
+- Any other Retry-After, even an empty one or a list with one bad item, pauses for five minutes, or
+  one period of the limit if that's longer. A line on standard error quotes it and gives the wait.
 - A 429, or a 503 with Retry-After, is tried again for as long as it takes, with waits that double
-  from 1 second to 5 minutes, or longer if it asks. A 429 that gives no delay waits at least one
+  from 1 second to 5 minutes, or longer if it asks. A 429 with no Retry-After waits at least one
   whole period of the limit.
 - A 408, another 5xx, a lost connection, a reply that isn't JSON or a minute without a whole reply
   gets eight attempts, with about two minutes of waits. Then the item is reported as unchecked, and

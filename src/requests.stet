@@ -26,6 +26,7 @@ pub type Failure =
   | locked_out(Text)   // The key isn't accepted, and using it again could get it suspended.
 
 pub type Sender { api: web.Client, limit: WindowLimit, replies: Replies }
+  claim @limit == @replies.limit  // which main's claims tie to the command line
 
 pub fn Sender.new(site: web.Site, take auth: web.Auth?, limit: WindowLimit) -> Sender {
   Sender { api: web.Client { site, auth, timeout: time_limit }, limit, replies: Replies.new(limit) }
@@ -57,13 +58,13 @@ pub fn Sender.get(edit self, path: Url) -> json.Doc? {
         delay = backoff.delay_after(throttles, first_delay, max_delay)
 
         // If it doesn't say how long to wait, only a whole period is sure to be enough.
-        pause(max(delay, pause_in(sent) else @limit.per), summary(sent))
+        pause(max(delay, pause_in(sent, @limit.per) else @limit.per), summary(sent))
       }
       :failed(reason) => {
         failures += 1
         if failures == max_failures { fail Failure.unavailable(reason) }
         delay = backoff.delay_after(failures, first_delay, max_delay)
-        pause(max(delay, pause_in(sent) else 0s), reason)
+        pause(max(delay, pause_in(sent, @limit.per) else 0s), reason)
       }
     }
   }
@@ -79,13 +80,14 @@ fn Sender.send_in_turn(edit self, path: Url) -> web.SendResult {
   claim web.Http.send.calls.size <= 1
   claim any send(_, _) returned sent { identical(result, sent) }
   claim Replies.count called
-  claim after pause_in(_) returned some(duration) { Turns.pause(duration) called }
+  claim after pause_in(_, _) returned some(duration) { Turns.pause(duration) called }
 
   // It's counted when it has ended, and the pause is the one that its own reply asks for now.
   claim after send(_, _) returned _ { Replies.count called }
   claim after send(_, _) returned :response(response) {
-    any pacing.requested_pause(headers, now) returned asked {
+    any pacing.requested_pause(headers, now, period) returned asked {
       headers == response.headers
+        and period == @limit.per
         and Clock.now returned now
         and if asked is some(duration) { Turns.pause(duration) called }
     }
@@ -99,7 +101,11 @@ fn Sender.send_in_turn(edit self, path: Url) -> web.SendResult {
   @replies.count()
 
   // Any response may ask for a pause, even a successful one.
-  if pause_in(sent) is some(duration) { Turns.pause(duration) }
+  if pause_in(sent, @limit.per) is some(duration) {
+    Turns.pause(duration)
+    log_unreadable(sent, duration)
+  }
+
   sent
 }
 
@@ -131,9 +137,17 @@ fn send(api: web.Client, path: Url) -> web.SendResult {
   }
 }
 
-fn pause_in(sent: web.SendResult) -> Duration? {
+fn pause_in(sent: web.SendResult, period: Duration) -> Duration? {
   :response(response) = sent else return none
-  pacing.requested_pause(response.headers, Clock.now())
+  pacing.requested_pause(response.headers, Clock.now(), period)
+}
+
+fn log_unreadable(sent: web.SendResult, duration: Duration) {
+  :response(response) = sent else return
+  for value in pacing.unreadable_retry_afters(response.headers, Clock.now()) {
+    quoted = system.unquoted_line(json.encode(value.utf8_lossy()))
+    Log.line("the registry's Retry-After {quoted} can't be read, so pausing for {duration}")
+  }
 }
 
 fn pause(duration: Duration, reason: Str) {

@@ -69,10 +69,16 @@ test "a pause is obeyed even if the body after it breaks off" {
   expect seen.results == ["7"] and paused_for(seen.gaps[0], 30s)
 }
 
-test "a 429 with no usable delay waits a whole period" {
-  throttle = reply(429, each("", "retry-after: soon\r\n"))
-  seen = run([throttle, reply(200)], limit: WindowLimit { n: 600, per: 1m })
-  expect paused_for(seen.gaps[0], 1m)
+test "a Retry-After that isn't UTF-8 is still a pause" {
+  odd = concat(["HTTP/1.1 200 X\r\nretry-after: ", [0xff], "\r\ncontent-length: 1\r\n\r\n7"])
+  seen = run([[Step { after_ms: reply_ms, action: :send(odd) }], reply(200)], gets: 2)
+  expect paused_for(seen.gaps[0], 5m)
+}
+
+test "a 429 with no delay waits a whole period, and one that can't be read five minutes" {
+  (headers, duration) = each(("", 1m), ("retry-after: soon\r\n", 5m))
+  seen = run([reply(429, headers), reply(200)], limit: WindowLimit { n: 600, per: 1m })
+  expect paused_for(seen.gaps[0], duration)
 }
 
 test "throttling is outlasted, with longer and longer pauses" {

@@ -15,6 +15,7 @@ class Registry(http.server.BaseHTTPRequestHandler):
     disable_nagle_algorithm = True
     subjects = {}
     throttled = None  # the number of the request that gets a 429
+    retry_after = "2"
     arrivals = []
 
     def do_GET(self):
@@ -36,7 +37,7 @@ class Registry(http.server.BaseHTTPRequestHandler):
         body = json.dumps(value).encode()
         self.send_response(status)
         if status == 429:
-            self.send_header("Retry-After", "2")
+            self.send_header("Retry-After", self.retry_after)
         self.send_header("Content-Length", str(len(body)))
         self.end_headers()
         self.wfile.write(body)
@@ -80,7 +81,8 @@ def registry_of(count):
     return {f"team/subject {i:05}": history for i in range(count)}
 
 
-def test_pacing():
+def test_pacing(retry_after):
+    Registry.retry_after = retry_after
     crawl(registry_of(6), limit=10, throttled=5)
     times = Registry.arrivals
     assert times[5] - times[4] >= 2, times
@@ -126,7 +128,8 @@ def test_lost_report():
     assert run.returncode == 3 and "the report was lost" in run.stderr, run
 
 
-test_pacing()
+test_pacing("2")
+test_pacing("1, " * 50_000 + "2")
 test_lost_report()
 test_many_subjects()
 test_large_layouts()
