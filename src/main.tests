@@ -329,6 +329,50 @@ test "a 429 that asks for no wait still gets a second" {
   expect is_followed_by_pause(0, 1s)
 }
 
+const no_versions = FakeResponse { body: "[]" }
+
+test "an empty list of versions is asked for again, a second later" {
+  _ = expect_right_report([no_versions, no_versions, FakeResponse { body: "[1, 2]" }])
+  expect is_followed_by_pause(0, 1s) and is_followed_by_pause(1, 1s)
+}
+
+fn crawl_orders_and_users(lists_of_orders: [FakeResponse]) -> CommandResult {
+  var run = CommandResult {}
+  Peers.per_second = 1000
+  Peers.odd_lists = lists_of_orders
+  subjects: [(Text, List<Text>)] = [
+    ("orders", [order_with_id(long), order_with_id(int)]),
+    ("users", [int, int]),
+  ]
+  with_registry(subjects, () => {
+    since = checkpoint()
+    run = run_command("--limit 1000")
+    calls = since.outgoing_calls("GET /subjects/orders/versions")
+    expect calls.count(call => not call.contains("/versions/")) == lists_of_orders.size
+  })
+
+  run
+}
+
+test "after three empty lists a subject is named as not checked, and the crawl goes on" {
+  run = crawl_orders_and_users([no_versions, no_versions, no_versions])
+  expect run.exit_code == 3 and is_followed_by_pause(2, 0s)
+  expect run.stdout.lines() == [
+    "NOT CHECKED: subject orders: the registry lists no versions",
+    "users v1 -> v2: compatible",
+    "1 subject, 1 pair: 1 compatible, 0 incompatible, 0 undecided. The check is INCOMPLETE.",
+  ]
+}
+
+test "a subject that's deleted after an empty list is left out" {
+  run = crawl_orders_and_users([no_versions, version_list(0)])
+  expect run.exit_code == 0
+  expect run.stdout.lines() == [
+    "users v1 -> v2: compatible",
+    "1 subject, 1 pair: 1 compatible, 0 incompatible, 0 undecided.",
+  ]
+}
+
 // ## References
 
 fn references_to(targets: [(Text, Int)]) -> Text {
