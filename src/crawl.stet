@@ -23,6 +23,13 @@ pub fn run(edit source: Registry) -> ExitCode {
   // **It exits with 3 if the list has no end, or a page or a list of versions can't be read.**
   claim if succeeds and result.code != 3 { was_all_listed() }
 
+  // **A subject only counts as checked once some of its versions have been seen.**
+  claim before Report.add_subject(_, subject, _) {
+    any Registry.version_numbers(_, asked) returned some(numbers) {
+      asked == subject and not numbers.is_empty()
+    }
+  }
+
   // **What's printed is all of the report and then its summary,** and nothing else.
   claim if succeeds {
     any Report.summary(findings) returned ending { io.printed() == findings.text + ending.bytes }
