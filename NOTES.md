@@ -17,8 +17,6 @@
   of a registry that has begun to send only empty ones, so the check is reported as incomplete.
 - **How many empty pages may come first?** Two. An empty registry may cost only three requests, so
   three empty pages at the start pass for one, and the crawl exits with 0. It could exit with 3.
-- **Can a listed subject have no versions?** An empty list of them is believed at once, so the
-  subject has no pair and the crawl can exit with 0. It could be asked for again, or `NOT CHECKED`.
 - **Whose Avro rules hold where readers differ?** These pass as compatible, though some readers fail
   on them: a union's default that isn't of its first branch, a fixed type's default of the wrong
   length, and one written field that fills two of the reader's through aliases.
@@ -43,6 +41,8 @@
 7. A few repeated or empty pages, or pages that overlap by varying amounts, change neither the report
    nor the exit code.
 8. The crawler never asks for pages without end, unless new names keep coming.
+9. A listed subject whose versions were never seen is `NOT CHECKED`, unless the registry said that it
+   was deleted.
 
 ## Other rules
 ### Compatibility
@@ -69,6 +69,8 @@
   A subject or a version that's deleted during the crawl is left out.
 - A version that can't be fetched, or isn't valid Avro, makes both of its pairs `UNDECIDED`. That
   includes Protobuf and JSON Schema, and JSON nested more than 10,000 levels deep.
+- A listed subject has at least one version, so an empty list of them is asked for again after a
+  second. After the third empty list the subject is `NOT CHECKED`, and the crawl goes on.
 - A subject with one version has no pair, and its schema isn't fetched. It's only counted in the
   summary.
 - A crawl that's stopped can't be resumed. The next run starts from the beginning.

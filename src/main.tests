@@ -336,6 +336,12 @@ test "an empty list of versions is asked for again, a second later" {
   expect is_followed_by_pause(0, 1s) and is_followed_by_pause(1, 1s)
 }
 
+test "an empty list doesn't shorten a pause, and a retry doesn't count as an empty list" {
+  empty = FakeResponse { ..asking_to_wait(200, "3"), body: "[]" }
+  _ = expect_right_report([empty, asking_to_wait(429, "2"), FakeResponse { status: 500 }, empty])
+  expect is_followed_by_pause(0, 3s) and is_followed_by_pause(3, 3s)
+}
+
 fn crawl_orders_and_users(lists_of_orders: [FakeResponse]) -> CommandResult {
   var run = CommandResult {}
   Peers.per_second = 1000
@@ -449,7 +455,7 @@ test "a version that can't be read leaves its pair undecided, and the crawl goes
 
 test "a subject whose versions can't be listed is named, and the crawl goes on" {
   with_registry(two_subjects, () => {
-    body = each("[1, -1]", `{"versions": []}`, "<html>")
+    body = each("[1, -1]", `{"versions": []}`, "<html>", "null")
     set_peer_behavior("registry", Behavior { path: "/subjects/a/versions", body })
     run = run_crawl()
     expect run.exit_code == 3 and run.stdout.starts_with("NOT CHECKED: subject a: ")

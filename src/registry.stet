@@ -6,6 +6,9 @@ import ./requests { Sender }
 
 pub const page_size = 100
 
+const max_empty_lists = 3  // of one subject's versions
+const empty_list_delay = 1s
+
 // One thing couldn't be read, and the crawl can go on without it.
 pub data Unreadable { reason: Text }
 
@@ -41,22 +44,31 @@ pub fn Registry.subjects_from(edit self, offset: Int) -> List<Text> {
     else fail Unreadable { reason: "the registry has no list of subjects" }
 }
 
-// Returns none if the subject has been deleted.
+// Returns none if the subject has been deleted. One that hasn't has at least one version, so an
+// empty list is asked for again.
 pub fn Registry.version_numbers(edit self, subject: Str) -> List<Int>? {
   claim if succeeds and result is none { is_deleted() }
   claim if succeeds and result is some(all) {
-    any Registry.get<List<VersionNumber>>(_, _) returned some(sent) {
-      all == sent.map(number => Int(number))
+    not all.is_empty()
+      and any Registry.get<List<VersionNumber>>(_, _) returned some(sent) {
+        all == sent.map(number => Int(number))
+      }
+  }
+
+  for attempt in 1..=max_empty_lists {
+    numbers = try @get<List<VersionNumber>>("/subjects/{subject}/versions")
+    if not numbers.is_empty() { return numbers.map(number => Int(number)) }
+    if attempt < max_empty_lists {
+      requests.pause(empty_list_delay, "the registry lists no versions of {subject}")
     }
   }
 
-  numbers = try @get<List<VersionNumber>>("/subjects/{subject}/versions")
-  numbers.map(number => Int(number))
+  fail Unreadable { reason: "the registry lists no versions" }
 }
 
 // Returns none if the version has been deleted.
 pub fn Registry.layout(edit self, subject: Str, number: Int) -> Layout? {
-  claim if succeeds and result is none { is_deleted() }
+  claim if succeeds and result is none { is_deleted() and Sender.get.calls.size == 1 }
   claim if succeeds { Sender.get never failed }
   claim if is_locked_out() { fails Stopped(_) }
 
@@ -69,7 +81,7 @@ pub fn Registry.layout(edit self, subject: Str, number: Int) -> Layout? {
 }
 
 // **A failed request never passes for a deletion.**
-spec fn is_deleted() -> Bool { Sender.get.calls.size == 1 and Sender.get returned none }
+spec fn is_deleted() -> Bool { last Sender.get returned none and Sender.get never failed }
 
 pub spec fn is_locked_out() -> Bool { Sender.get failed :locked_out(_) }
 

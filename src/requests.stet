@@ -150,7 +150,8 @@ fn log_unreadable(sent: web.SendResult, duration: Duration) {
   }
 }
 
-fn pause(duration: Duration, reason: Str) {
+// Holds the next request, and says why. It never shortens a pause that has begun.
+pub fn pause(duration: Duration, reason: Str) {
   Log.line("{system.unquoted_line(reason)}, so trying again in {duration}")
   Turns.pause(duration)
 }
