@@ -29,14 +29,16 @@ test "a reader's extra field needs a default, and a writer's is skipped" {
     == []
 }
 
-test "a default that a reader can't build is no default" {
+test "a default that a reader can't build is called unusable" {
   address = field("to", record("Address", [field("street", string)]))
   bare = record("Order", [])
   expect problems(record("Order", [plus(address, "default", `{"street": ""}`)]), bare) == []
   expect problems(record("Order", [plus(address, "default", each(`{}`, `{"street": null}`))]), bare)
-    == ["Order.to: not written, but read as record Address with no default"]
+    == ["Order.to: not written, but read as record Address with an unusable default"]
   expect problems(record("Order", [plus(field("ids", array(int)), "default", `[""]`)]), bare)
-    == ["Order.ids: not written, but read as array with no default"]
+    == ["Order.ids: not written, but read as array with an unusable default"]
+  expect problems(record("Order", [plus(field("tax", int), "default", "null")]), bare)
+    == ["Order.tax: not written, but read as int with an unusable default"]
 }
 
 test "a default doesn't excuse a type change" {
