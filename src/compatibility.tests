@@ -272,6 +272,7 @@ test "versions that are drawn have just the problems that the model meets" {
     "\{\}: ",
     "symbol",
     "no default",
+    "unusable default",
     "as union",
     "fixed",
     "decimal",
@@ -288,7 +289,9 @@ test "a new field is compatible exactly if the model can build its drawn default
     default = drawing.default(layout, layout, edit rng)
     reader = record("New", [plus(field("added", layout.schema()), "default", default)])
     can_build = model.can_build(json.parse(default).root(), layout, layout)
-    expect problems(reader, writer: record("New", [])).is_empty() == can_build
+    found = problems(reader, writer: record("New", []))
+    expect found.is_empty() == can_build
+    expect found.all(problem => problem.ends_with(" with an unusable default"))
     if can_build { built += 1 }
   }
 

@@ -160,7 +160,8 @@ fn read_member(member: Member, top: Model, row: Value, place: Str) -> List<Text>
   names = [member.name] + member.aliases
   source = names.first_where(name => sent.any(other => other.name == name)) else {
     if can_fill(member, top, place, []) { return [] }
-    return ["{place}: not written, but read as {member.model.shown()} with no default"]
+    lack = if member.has_default { "an unusable default" } else { "no default" }
+    return ["{place}: not written, but read as {member.model.shown()} with {lack}"]
   }
 
   if row.content is :field(name, held) and name == source {
