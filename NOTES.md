@@ -49,6 +49,8 @@
 - A field that only the reader has needs a default of its type. A field that only the writer has is
   skipped. A default has to be of that type at every depth, and a record in it can only leave out
   fields that have such defaults themselves. For a union, any branch will do.
+- A default that can't be used leaves its schema valid, and matters only where the writer lacks the
+  field. The reason then ends `with an unusable default`, whatever is wrong with it.
 - Fields match by name or by the reader's alias. Records, enums and fixed types match by their names
   without the namespace, or by the reader's alias.
 - Every branch of a writer's union has to be readable. A reader's union reads a type by the branch

@@ -104,9 +104,10 @@ fn Parser.add_record(edit self, node: Node, name: Name, take logical: Text?) -> 
     }
 
     type_id = @add_type(field.at("type"), namespace_of(name.full))
-    fields[field_name] = Field { type_id, aliases: read_aliases(field), has_default: false }
+    fields[field_name] = Field { type_id, aliases: read_aliases(field), default: :absent }
     default = field.at("default")
     if default.value() is not :missing {
+      fields[field_name].default = :unusable  // until `mark_usable` finds otherwise
       @defaults.push(Default { record: id, field: field_name, value: default.tree() })
     }
   }

@@ -50,12 +50,13 @@ test "names take the enclosing namespace, and a record can refer to itself" {
     == "union [enum shop.Size, enum x.Size, enum Bare]"
 }
 
-fn has_default(field_type: Str, default: Str) -> Bool {
+fn is_usable(field_type: Str, default: Str) -> Bool {
   field = `{"name": "f", "type": ` + field_type + `, "default": ` + default + `}`
-  fields_of(parse(`{"type": "record", "name": "R", "fields": [` + field + `]}`))["f"].has_default
+  fields_of(parse(`{"type": "record", "name": "R", "fields": [` + field + `]}`))["f"].default
+    is :usable
 }
 
-test has_default {
+test is_usable {
   `"int"`, `7`                              => true
   `"int"`, `null`                           => false
   `"int"`, `"7"`                            => false
@@ -80,19 +81,19 @@ test "a default may rely on a later one, but not on itself" {
       \{"name": "age", "type": "int", "default": 0\}
     ]\}
     """))
-  expect fields["kids"].has_default and not fields["up"].has_default
+  expect fields["kids"].default is :usable and fields["up"].default is :unusable
 }
 
 test "a default that could be read in trillions of ways is judged at once" {
   either = `[{"type": "map", "values": ["R", {"type": "map", "values": "R"}, "null"]}, "R"]`
-  for (leaf, is_usable) in [("null", true), ("7", false)] {
-    expect has_default(either, `{"f": `.repeat(121) + leaf + "\}".repeat(121)) == is_usable
+  for (leaf, expected) in [("null", true), ("7", false)] {
+    expect is_usable(either, `{"f": `.repeat(121) + leaf + "\}".repeat(121)) == expected
   }
 }
 
 test "a field that may be null has no default unless it says so" {
   schema = `{"type": "record", "name": "R", "fields": [{"name": "f", "type": ["null", "int"]}]}`
-  expect not fields_of(parse(schema))["f"].has_default
+  expect fields_of(parse(schema))["f"].default is :absent
 }
 
 test "a schema that isn't valid is refused, with the reason" {

@@ -13,6 +13,7 @@ pub data Problem { place: Text, cause: Cause }
 pub type Cause =
   | type_change(written: Text, wanted: Text)
   | missing_field(wanted: Text)
+  | unusable_default(wanted: Text)
   | unknown_symbol(Text)
 
 // Returns all that would stop `reader` from reading what `writer` wrote. A problem inside a record
@@ -205,8 +206,13 @@ fn compare_fields(
   wanted.filter_map((name, field) => {
     place = "{record.full}.{name}"
     if source_of(name, field, written) is some(id) { return depends_on(place, field.type_id, id) }
-    if field.has_default { return none }
-    :problem(Problem { place, cause: :missing_field(reader.types[field.type_id].describe()) })
+    cause: Cause = match field.default {
+      :usable => return none
+      :absent => :missing_field(reader.types[field.type_id].describe())
+      :unusable => :unusable_default(reader.types[field.type_id].describe())
+    }
+
+    :problem(Problem { place, cause })
   })
 }
 
@@ -237,6 +243,7 @@ pub fn Problem.describe(self) -> Text {
   cause = match @cause {
     :type_change(written, wanted) => "written as {written}, but read as {wanted}"
     :missing_field(wanted) => "not written, but read as {wanted} with no default"
+    :unusable_default(wanted) => "not written, but read as {wanted} with an unusable default"
     :unknown_symbol(symbol) => "the symbol {symbol} may be written, but can't be read"
   }
 

@@ -5,7 +5,7 @@ import ./layouts { Shape, Type, TypeId }
 
 pub data Default { record: TypeId, field: Text, value: Tree }
 
-// Sets `has_default` for each default that's a value of its field's type. One default may rely on
+// Marks each default as usable if it's a value of its field's type. One default may rely on
 // another that comes later, so this goes round until no more can be used.
 pub fn mark_usable(edit types: List<Type>, take pending: List<Default>) {
   loop {
@@ -19,7 +19,7 @@ fn mark_if_usable(edit types: List<Type>, default: Default) -> Bool {
   :record(_, fields) = types[default.record].shape else panic("only a record has fields")
   if types_of(types, default.value, [fields[default.field].type_id]).is_empty() { return false }
   if edit types[default.record].shape is :record(_, marked) {
-    marked[default.field].has_default = true
+    marked[default.field].default = :usable
   }
 
   true
@@ -71,7 +71,7 @@ fn fits_outside(value: Tree, shape: Shape) -> Bool {
     :array(_) => value is :list(_)
     :map(_) => value is :object(_)
     :record(_, fields) => value is :object(_)
-      and fields.all((name, field) => field.has_default or value.get(name) is not none)
+      and fields.all((name, field) => field.default is :usable or value.get(name) is not none)
     :union(_) => panic("a union's branches are tried in its place, and none of them is a union")
   }
 }

@@ -19,7 +19,8 @@ pub type Shape =
 
 // A name and its aliases all include their namespaces, as in "shop.Order".
 pub data Name { full: Text, aliases: List<Text> }
-pub data Field { type_id: TypeId, aliases: List<Text>, has_default: Bool }
+pub data Field { type_id: TypeId, aliases: List<Text>, default: DefaultKind }
+pub type DefaultKind = absent | unusable | usable
 pub data Symbols { names: Set<Text>, has_default: Bool }
 
 pub fn Name.unqualified(self) -> Str {

@@ -34,7 +34,7 @@ pub spec fn reads(reader: Layout, writer: Layout, to: TypeId, from: TypeId, dept
     (:record(_, fields), :record(_, held)) => every name, field in fields {
       match field_for(name, field, held) {
         some(source) => reads(reader, writer, field.type_id, source.type_id, depth - 1)
-        none => field.has_default
+        none => field.default is :usable
       }
     }
     (:enum(_, symbols), :enum(_, held)) => symbols.has_default
