@@ -41,6 +41,36 @@ test "a default that a reader can't build is called unusable" {
     == ["Order.tax: not written, but read as int with an unusable default"]
 }
 
+fn order_with(name: Str, schema: Str, default: Str) -> Text {
+  record("Order", [field("id", long), plus(field(name, schema), "default", default)])
+}
+
+fn problems_of_adding(name: Str, schema: Str, default: Str) -> List<Text> {
+  problems(reader: order_with(name, schema, default), writer: record("Order", [field("id", long)]))
+}
+
+test "a union's default has to be of its first branch, if the writer lacks the field" {
+  expect problems_of_adding("note", union([string, null]), "null")
+    == ["Order.note: not written, but read as union [string, null] with an unusable default"]
+  expect problems_of_adding("note", union([null, string]), "null") == []
+  both = order_with("note", union([string, null]), "null")
+  expect problems(both, both) == []
+}
+
+test "a union inside a default has to be of its first branch too" {
+  tags = array(union([null, string]))
+  expect problems_of_adding("tags", tags, `["x"]`)
+    == ["Order.tags: not written, but read as array with an unusable default"]
+  expect problems_of_adding("tags", tags, "[null]") == []
+}
+
+test "a fixed type's default has as many characters as its size" {
+  hash = `{"type": "fixed", "name": "Hash", "size": 4}`
+  expect problems_of_adding("hash", hash, each(`"ab"`, `"abcde"`, `"\u00ff\u00ff"`))
+    == ["Order.hash: not written, but read as fixed Hash of 4 bytes with an unusable default"]
+  expect problems_of_adding("hash", hash, `"ab\u00ff\u0000"`) == []
+}
+
 test "a default doesn't excuse a type change" {
   reader = record("Order", [plus(field("id", int), "default", "0")])
   expect problems(reader, record("Order", [field("id", string)]))

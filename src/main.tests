@@ -6,7 +6,7 @@ import server/scenarios {
   run_command, set_peer, set_peer_behavior, set_peer_deadline, wait,
 }
 import ./pages { Pager, Reply, in_rotation }
-import ./schemas { field, int, long, record, string }
+import ./schemas { field, int, long, null, plus, record, string, union }
 
 with scenarios
 
@@ -126,6 +126,24 @@ test "the report names the fields that break each pair" {
       "  forward: Order.total: written as string, but read as long",
       "3 subjects, 4 pairs: 2 compatible, 2 incompatible, 0 undecided.",
     ]
+  })
+}
+
+test "an unusable default breaks the direction whose reader has the field" {
+  id = field("id", long)
+  note = plus(field("note", union([string, null])), "default", "null")
+  (bare, noted) = (record("Order", [id]), record("Order", [id, note]))
+  reason = "Order.note: not written, but read as union [string, null] with an unusable default"
+  with_registry([("orders", [bare, noted, noted, bare])], () => {
+    stdout = """
+      orders v1 -> v2: INCOMPATIBLE backward
+        backward: {reason}
+      orders v2 -> v3: compatible
+      orders v3 -> v4: INCOMPATIBLE forward
+        forward: {reason}
+      1 subject, 3 pairs: 1 compatible, 2 incompatible, 0 undecided.\n
+      """
+    expect run_crawl() == CommandResult { exit_code: 1, stdout }
   })
 }
 
