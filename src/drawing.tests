@@ -86,11 +86,16 @@ fn Artist.draw_record(edit self, place: Place, named: Named, edit usual: Rng) ->
 
 const stray_values = ["null", "true", "0", `""`, `"A"`, "[]", `{}`]
 
-// Returns JSON that's shaped like `model`, apart from a few fields left out and stray values.
+// Returns JSON that's shaped like `model`, apart from a few fields left out and stray values. It
+// may take any branch of a union, and get a fixed type's length wrong.
 pub fn default(model: Model, top: Model, edit rng: Rng, depth: Int = 0) -> Text {
   if depth > 5 or rng.below(12) == 0 { return stray_values[rng.below(stray_values.size)] }
   match model.resolved(top) {
-    :either(models) => default(models[rng.below(models.size)], top, edit rng, depth)
+    :either(models) => default(models.get(rng.below(8)) else models[0], top, edit rng, depth)
+    :bytes(_, size, _) => {
+      length = [size / 2, size - 1, size + 1].get(rng.below(24)) else size
+      json.encode(["x", "ÿ"][rng.below(2)].repeat(length))
+    }
     :list(item) =>
       json.raw_list(List.filled_by(rng.below(3), _ => default(item, top, edit rng, depth + 1)))
     :table(item) => json.object().raw("f0", default(item, top, edit rng, depth + 1)).finish()

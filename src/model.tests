@@ -188,10 +188,11 @@ fn can_fill(member: Member, top: Model, place: Str, begun: List<Text>) -> Bool {
 
 pub fn can_build(given: Node, model: Model, top: Model, begun: List<Text> = []) -> Bool {
   match (model.resolved(top), given.value()) {
-    (:either(models), _) => models.any(branch => can_build(given, branch, top, begun))
+    (:either(models), _) => can_build(given, models[0], top, begun)
     (:scalar("null", _), :null) | (:scalar("boolean", _), :bool(_)) => true
     (:scalar("int" | "long" | "float" | "double", _), :number(_)) => true
-    (:scalar("string" | "bytes", _) | :bytes(_, _, _), :text(_)) => true
+    (:scalar("string" | "bytes", _), :text(_)) => true
+    (:bytes(_, size, _), :text(text)) => text.char_list().size == size
     (:symbols(_, names, _), :text(name)) => names.has(name)
     (:list(item), :list(held)) => held.all(inner => can_build(inner, item, top, begun))
     (:table(item), :object(held)) => held.all(inner => can_build(inner.value, item, top, begun))
@@ -238,7 +239,8 @@ pub fn Model.default(self) -> Text {
   match self {
     :scalar("null", _) => "null"
     :scalar("boolean", _) => "true"
-    :scalar("string" | "bytes", _) | :bytes(_, _, _) => `""`
+    :scalar("string" | "bytes", _) => `""`
+    :bytes(_, size, _) => "\"{"x".repeat(size)}\""
     :scalar(_, _) => "0"
     :symbols(_, names, _) => "\"{names[0]}\""
     :list(_) => "[]"
