@@ -17,9 +17,8 @@
   of a registry that has begun to send only empty ones, so the check is reported as incomplete.
 - **How many empty pages may come first?** Two. An empty registry may cost only three requests, so
   three empty pages at the start pass for one, and the crawl exits with 0. It could exit with 3.
-- **Whose Avro rules hold where readers differ?** These pass as compatible, though some readers fail
-  on them: a union's default that isn't of its first branch, a fixed type's default of the wrong
-  length, and one written field that fills two of the reader's through aliases.
+- **Whose Avro rules hold where readers differ?** One written field may fill two of the reader's
+  through aliases, though some readers fail on that.
 - **May a union's record be read as its namesake?** With no alias, `bank.Made` is read by the first
   branch called `Made`, even `shop.Made`, as Avro says. It could be a problem if there are several.
 - **What if references define one type twice,** as two versions of one subject do? The pair is
@@ -43,12 +42,15 @@
 8. The crawler never asks for pages without end, unless new names keep coming.
 9. A listed subject whose versions were never seen is `NOT CHECKED`, unless the registry said that it
    was deleted.
+10. A field that only the reader has passes only if its default is usable at every depth.
 
 ## Other rules
 ### Compatibility
 - A field that only the reader has needs a default of its type. A field that only the writer has is
   skipped. A default has to be of that type at every depth, and a record in it can only leave out
-  fields that have such defaults themselves. For a union, any branch will do.
+  fields that have such defaults themselves.
+- A union's default has to be a value of its first branch, and so has the value of each union inside
+  a default. A fixed type's has to have as many characters as the type's size, whichever they are.
 - A default that can't be used leaves its schema valid, and matters only where the writer lacks the
   field. The reason then ends `with an unusable default`, whatever is wrong with it.
 - Fields match by name or by the reader's alias. Records, enums and fixed types match by their names

@@ -57,18 +57,21 @@ fn is_usable(field_type: Str, default: Str) -> Bool {
 }
 
 test is_usable {
-  `"int"`, `7`                              => true
-  `"int"`, `null`                           => false
-  `"int"`, `"7"`                            => false
-  `"int"`, `2147483648`                     => false
-  `"long"`, `2147483648`                    => true
-  `"double"`, `"NaN"`                       => true
-  `"boolean"`, `false`                      => true
-  `"string"`, `""`                          => true
-  `["null", "int"]`, `null`                 => true
-  `["null", "int"]`, `"null"`               => false
-  `{"type": "array", "items": "int"}`, `[]` => true
-  `{"type": "map", "values": "int"}`, `[]`  => false
+  `"int"`, `7`                                      => true
+  `"int"`, `null`                                   => false
+  `"int"`, `"7"`                                    => false
+  `"int"`, `2147483648`                             => false
+  `"long"`, `2147483648`                            => true
+  `"double"`, `"NaN"`                               => true
+  `"boolean"`, `false`                              => true
+  `"string"`, `""`                                  => true
+  `["null", "int"]`, `null`                         => true
+  `["null", "int"]`, `"null"`                       => false
+  `["null", "int"]`, `7`                            => false
+  `[]`, `null`                                      => false
+  `{"type": "fixed", "name": "F", "size": 0}`, `""` => true
+  `{"type": "array", "items": "int"}`, `[]`         => true
+  `{"type": "map", "values": "int"}`, `[]`          => false
   `{"type": "enum", "name": "E", "symbols": ["A"]}`, `"A"` => true
   `{"type": "enum", "name": "E", "symbols": ["A"]}`, `"B"` => false
 }
@@ -76,17 +79,17 @@ test is_usable {
 test "a default may rely on a later one, but not on itself" {
   fields = fields_of(parse("""
     \{"type": "record", "name": "R", "fields": [
-      \{"name": "kids", "type": \{"type": "array", "items": "R"\}, "default": [\{"kids": [], "up": null\}]\},
-      \{"name": "up", "type": ["R", "null"], "default": \{\}\},
+      \{"name": "kids", "type": \{"type": "array", "items": "R"\}, "default": [\{"kids": [], "up": []\}]\},
+      \{"name": "up", "type": \{"type": "array", "items": "R"\}, "default": [\{"kids": []\}]\},
       \{"name": "age", "type": "int", "default": 0\}
     ]\}
     """))
   expect fields["kids"].default is :usable and fields["up"].default is :unusable
 }
 
-test "a default that could be read in trillions of ways is judged at once" {
+test "a default that other branches could read in trillions of ways is judged at once" {
   either = `[{"type": "map", "values": ["R", {"type": "map", "values": "R"}, "null"]}, "R"]`
-  for (leaf, expected) in [("null", true), ("7", false)] {
+  for (leaf, expected) in [(`{"f": {}}`, true), ("null", false), ("7", false)] {
     expect is_usable(either, `{"f": `.repeat(121) + leaf + "\}".repeat(121)) == expected
   }
 }

@@ -1,7 +1,7 @@
 // Decides which defaults a reader can use. Registries accept one of the wrong type, such as null
 // for an int, or {} for a record whose fields have no defaults of their own.
 import json { Tree }
-import ./layouts { Shape, Type, TypeId }
+import ./layouts { Type, TypeId }
 
 pub data Default { record: TypeId, field: Text, value: Tree }
 
@@ -17,7 +17,7 @@ pub fn mark_usable(edit types: List<Type>, take pending: List<Default>) {
 
 fn mark_if_usable(edit types: List<Type>, default: Default) -> Bool {
   :record(_, fields) = types[default.record].shape else panic("only a record has fields")
-  if types_of(types, default.value, [fields[default.field].type_id]).is_empty() { return false }
+  if not is_value_of(types, fields[default.field].type_id, default.value) { return false }
   if edit types[default.record].shape is :record(_, marked) {
     marked[default.field].default = :usable
   }
@@ -25,53 +25,27 @@ fn mark_if_usable(edit types: List<Type>, default: Default) -> Bool {
   true
 }
 
-// Returns those of `wanted` that this is a value of. They're all tried at once, since trying a
-// union's branches one by one would take twice as long for each level of the value.
-fn types_of(types: [Type], value: Tree, wanted: [TypeId]) -> Set<TypeId> {
-  var left = Set.of(wanted.flat_map(id => branches_of(types, id)))
-  left.retain(id => fits_outside(value, types[id].shape))
-  match value {
-    :list(items) => for item in items { keep_holders(types, edit left, "", item) }
-    :object(members) => for i, key in members.names {
-      keep_holders(types, edit left, key, members.values[i])
-    }
-    else => {}
-  }
-
-  Set.of(wanted.filter(id => branches_of(types, id).any(branch => left.has(branch))))
-}
-
-// Keeps the types that can hold `inner` at `key`. A record ignores a key that isn't a field.
-fn keep_holders(types: [Type], edit holders: Set<TypeId>, key: Str, inner: Tree) {
-  fitting = types_of(types, inner, holders.filter_map(id => held_at(types[id].shape, key)))
-  holders.retain(id => held_at(types[id].shape, key) is not some(held) or fitting.has(held))
-}
-
-fn held_at(shape: Shape, key: Str) -> TypeId? {
-  match shape {
-    :array(id) | :map(id) => id
-    :record(_, fields) => fields.get(key)?.type_id
-    else => none
-  }
-}
-
-fn branches_of(types: [Type], id: TypeId) -> List<TypeId> {
-  if types[id].shape is :union(branches) { branches.values() } else { [id] }
-}
-
-fn fits_outside(value: Tree, shape: Shape) -> Bool {
-  match shape {
+fn is_value_of(types: [Type], id: TypeId, value: Tree) -> Bool {
+  match types[id].shape {
     :primitive(:null) => value is :null
     :primitive(:boolean) => value is :bool(_)
     :primitive(:int) => value.as_int() is some(n) and i32.of(n) is not none
     :primitive(:long) => value.as_int() is not none
     :primitive(:float | :double) => value is :number(_) | :text("NaN" | "Infinity" | "-Infinity")
-    :primitive(:string | :bytes) | :fixed(_, _) => value is :text(_)
+    :primitive(:string | :bytes) => value is :text(_)
+    :fixed(_, size) => value is :text(text) and text.char_count() == size
     :enum(_, symbols) => value is :text(symbol) and symbols.names.has(symbol)
-    :array(_) => value is :list(_)
-    :map(_) => value is :object(_)
-    :record(_, fields) => value is :object(_)
-      and fields.all((name, field) => field.default is :usable or value.get(name) is not none)
-    :union(_) => panic("a union's branches are tried in its place, and none of them is a union")
+    :array(held) => value is :list(items) and items.all(item => is_value_of(types, held, item))
+    :map(held) =>
+      value is :object(members) and members.values.all(item => is_value_of(types, held, item))
+
+    // A record ignores a key that isn't a field.
+    :record(_, fields) => value is :object(_) and fields.all((name, field) => {
+      inner = value.get(name) else return field.default is :usable
+      is_value_of(types, field.type_id, inner)
+    })
+
+    // Many readers only try the first branch.
+    :union(branches) => not branches.is_empty() and is_value_of(types, branches.value_at(0), value)
   }
 }

@@ -120,6 +120,20 @@ def test_deep_default():
     assert lines[:2] == ["right v1 -> v2: compatible", "wrong v1 -> v2: INCOMPATIBLE backward"], lines
 
 
+def test_deep_default_in_unions():
+    # Each level of the value is a record or an array, inside a union.
+    schema = record("Node", ['[{"type":"array","items":["Node","null"]},"null"]'])
+    subjects = {}
+    for name, leaf in (("right", ""), ("wrong", "null")):
+        default = '{"f0":[' * 4995 + leaf + "]}" * 4995
+        subjects[name] = [record("R", []), record("R", [f'{schema},"default":{default}'])]
+    assert crawl(subjects, limit=1000)[:3] == [
+        "right v1 -> v2: compatible",
+        "wrong v1 -> v2: INCOMPATIBLE backward",
+        "  backward: R.f0: not written, but read as record Node with an unusable default",
+    ]
+
+
 def test_lost_report():
     read_end, write_end = os.pipe()
     os.close(read_end)
@@ -134,3 +148,4 @@ test_lost_report()
 test_many_subjects()
 test_large_layouts()
 test_deep_default()
+test_deep_default_in_unions()
