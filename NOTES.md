@@ -1,32 +1,10 @@
 # Notes
 
 ## Open questions
-- **Which registry, and which layouts?** SPEC.md names neither. The crawler speaks the Confluent
-  Schema Registry's REST API and reads Avro, whose widenings are the ones that SPEC.md gives as
-  examples.
-- **Are string and bytes interchangeable?** Avro says so, but SPEC.md says that no widening is
-  accepted in reverse. Only string to bytes is accepted, since bytes needn't be UTF-8.
-- **Are int to float, long to float and long to double widenings?** They can round a large number.
-  They're accepted, as Avro's readers accept them.
-- **Does the report list compatible pairs?** SPEC.md asks for "each incompatible pair", and also
-  for "each adjacent pair exactly once". Every pair gets a line, and an incompatible one gets its
-  reasons too.
-- **What is the registry's limit?** The API doesn't tell, so `--limit` is required. The limit and
-  any pause hold within one run. A run knows nothing of earlier runs, or of others who use the key.
-- **What if every subject is deleted while the list is being read?** The pages then look like those
-  of a registry that has begun to send only empty ones, so the check is reported as incomplete.
-- **How many empty pages may come first?** Two. An empty registry may cost only three requests, so
-  three empty pages at the start pass for one, and the crawl exits with 0. It could exit with 3.
-- **Whose Avro rules hold where readers differ?** One written field may fill two of the reader's
-  through aliases, though some readers fail on that.
-- **May a union's record be read as its namesake?** With no alias, `bank.Made` is read by the first
-  branch called `Made`, even `shop.Made`, as Avro says. It could be a problem if there are several.
-- **What if references define one type twice,** as two versions of one subject do? The pair is
-  `UNDECIDED`, and not judged by either definition.
-- **What if the registry ignores `offset`,** and sends its whole list each time? That looks like one
-  page that repeats, so its subjects are checked, but the crawl always exits with 3.
-- **How long should an outage be waited out?** About four minutes of errors stop the crawl, which
-  can't be resumed. So does a 403 for just one subject.
+- **What should a run know of earlier runs?** It knows nothing of them. The limit and any pause hold
+  within one run, so a new run may send during the last one's pause.
+- **What should follow an outage?** About four minutes of errors stop the crawl, which can't be
+  resumed.
 
 ## Rules that must always hold
 1. A layout is backward and forward compatible with itself.
@@ -66,6 +44,7 @@
   the name means an array's items, and `{}` a map's values.
 - References to other subjects are followed, and each is fetched once. One that couldn't be fetched
   is asked for again by the next version that needs it.
+- If references define one type twice, as two versions of one subject do, the pair is `UNDECIDED`.
 
 ### The report
 - Subjects are sorted by name. Control characters in names are replaced.
@@ -80,6 +59,8 @@
 - A crawl that's stopped can't be resumed. The next run starts from the beginning.
 
 ### Requests
+- `--limit` is required, since the registry doesn't tell its limit. Others who use the key aren't
+  counted toward it.
 - Requests go one at a time, evenly spaced. Retries count toward the limit.
 - Retry-After is obeyed with any status, however long it is. It may be a number of seconds, several
   joined by commas, an HTTP date in `GMT` or `UTC`, or an ISO 8601 date and time with `Z` or an
@@ -94,12 +75,14 @@
 - A 408, another 5xx, a lost connection, a reply that isn't JSON or a minute without a whole reply
   gets eight attempts, with about two minutes of waits. Then the item is reported as unchecked, and
   the crawl goes on only if the registry still lists subjects.
-- A 401 or a 403 stops the crawl at once, to protect the key.
+- A 401 or a 403 stops the crawl at once, to protect the key, even if it's for just one subject.
 - Redirects aren't followed. The key is only sent over HTTPS or to this machine.
 
 ### Paging
 - The registry is expected to list subjects in a stable order. Each page is asked to overlap the one
   before, and the crawl steps back if it doesn't, so a deletion elsewhere can't hide a subject.
+- If every subject is deleted while the list is being read, the check is reported as incomplete,
+  since that looks like a registry that has begun to send only empty pages.
 - A registry whose pages are all right costs at most four requests for pages that bring no new name.
 - A registry may send fewer names than the 100 that are asked for, so a page has room for more only
   if it's shorter than an earlier one, or holds every name seen and was asked to begin at the last
