@@ -10,16 +10,16 @@
 1. A layout is backward and forward compatible with itself.
 2. A type change is accepted only along an allowed widening, and never in reverse.
 3. Each adjacent pair of versions is in the report exactly once, even when pages overlap or repeat.
-4. No request is sent during a pause that the registry asked for. A reply with a Retry-After is never
-   followed by a request before the wait that the rules below give it.
+4. No request is sent during a pause that the registry asked for. A reply with a Retry-After is
+   never followed by a request before the wait that the rules below give it.
 5. Requests never reach the registry faster than its limit.
-6. A crawl that couldn't check something, or may have missed subjects, says so, and never passes for
-   a clean one.
-7. A few repeated or empty pages, or pages that overlap by varying amounts, change neither the report
-   nor the exit code.
+6. A crawl that couldn't check something, or may have missed subjects, says so, and never passes
+   for a clean one.
+7. A few repeated or empty pages, or pages that overlap by varying amounts, change neither the
+   report nor the exit code.
 8. The crawler never asks for pages without end, unless new names keep coming.
-9. A listed subject whose versions were never seen is `NOT CHECKED`, unless the registry said that it
-   was deleted.
+9. A listed subject whose versions were never seen is `NOT CHECKED`, unless the registry said that
+   it was deleted.
 10. A field that only the reader has passes only if its default is usable at every depth.
 
 ## Other rules
