@@ -1,10 +1,9 @@
 # Notes
 
 ## Open questions
-- **What should a run know of earlier runs?** It knows nothing of them. The limit and any pause hold
-  within one run, so a new run may send during the last one's pause.
-- **What should follow an outage?** About four minutes of errors stop the crawl, which can't be
-  resumed.
+- **Should a run that can't save a pause exit at once?** The next run wouldn't know of the pause,
+  and would break rule 12. So for now it prints its report, says that it's waiting, and keeps the
+  folder until the pause is over. Only then does it exit with 3.
 
 ## Rules that must always hold
 1. A layout is backward and forward compatible with itself.
@@ -21,6 +20,12 @@
 9. A listed subject whose versions were never seen is `NOT CHECKED`, unless the registry said that
    it was deleted.
 10. A field that only the reader has passes only if its default is usable at every depth.
+11. On a registry that works, a run with `--state` gives the same report and exit code as one
+    without, however earlier runs ended. The only exception is an older version that was replaced
+    while the newest saved one stayed the same.
+12. Runs that share a folder keep to the registry's pauses and its limit as if they were one run.
+13. Saved data that's been damaged is never used, and the key is never saved.
+14. A run that's refused its folder sends nothing, and leaves what's saved as it was.
 
 ## Other rules
 ### Compatibility
@@ -42,8 +47,8 @@
   formed is compared as it's written.
 - A problem is named by its record and field, once however many fields hold that record. `[]` after
   the name means an array's items, and `{}` a map's values.
-- References to other subjects are followed, and each is fetched once. One that couldn't be fetched
-  is asked for again by the next version that needs it.
+- References to other subjects are followed, and each is fetched once in each run. One that couldn't
+  be fetched is asked for again by the next version that needs it.
 - If references define one type twice, as two versions of one subject do, the pair is `UNDECIDED`.
 
 ### The report
@@ -56,7 +61,6 @@
   second. After the third empty list the subject is `NOT CHECKED`, and the crawl goes on.
 - A subject with one version has no pair, and its schema isn't fetched. It's only counted in the
   summary.
-- A crawl that's stopped can't be resumed. The next run starts from the beginning.
 
 ### Requests
 - `--limit` is required, since the registry doesn't tell its limit. Others who use the key aren't
@@ -87,3 +91,23 @@
 - A registry may send fewer names than the 100 that are asked for, so a page has room for more only
   if it's shorter than an earlier one, or holds every name seen and was asked to begin at the last
   of them or later. A page of just one name can show the end even if that name is new.
+
+### The state folder
+- Each version that the registry sends for a pair is saved, even if it isn't valid Avro. A failed
+  fetch isn't, and nor is a reply with another version's number.
+- A subject's versions are saved before its part of the report is printed, or when the crawl stops
+  partway through it. So a kill loses at most those of the subject in hand.
+- The newest saved version that's still listed is fetched first. If its schema, type and references
+  are unchanged, the other saved ones are used. Otherwise they're all fetched, and what's fetched
+  replaces them. Saved versions that are no longer listed are dropped, but a deleted subject's stay.
+- A run waits out the rest of any Retry-After, and of the wait after a 429 or a 503 with one. A line
+  on standard error gives that wait, rounded up to a second. Waits after other errors aren't kept.
+- A run's first request comes at least one of its own periods after the last run's last one. If
+  that run may have been killed while sending, the period counts from this run's start.
+- The folder is refused if it was saved for another `REGISTRY_URL`, is in use, or can't be created,
+  read or written. The same goes for any of the crawler's files in it. A `/` at the end of the URL
+  makes no difference.
+- Damaged versions are fetched again, with a line on standard error. A damaged `schema-crawl.state`
+  is refused, since it may have held a pause.
+- If saving fails once the crawl has begun, the crawl stops, as it does for an outage.
+- The crawler's files are `schema-crawl.state` and `schema-crawl-*.versions`. It leaves others alone.
