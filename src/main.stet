@@ -1,4 +1,4 @@
-// schema-crawl --limit N [--per DURATION]
+// schema-crawl --limit N [--per DURATION] [--state DIR]
 //
 // Reports which adjacent versions in a schema registry are incompatible.
 import cli
@@ -6,12 +6,14 @@ import client
 import io
 import rate_limit { WindowLimit }
 import settings
+import system
 import web
 import ./crawl
 import ./pacing { Turns }
 import ./registry { Registry }
 import ./report { ExitCode }
 import ./requests { Sender }
+import ./state { State }
 
 // Nothing reaches the registry except in its turn.
 claim never uses network except [requests.Sender.send_in_turn]
@@ -30,18 +32,33 @@ spec fn is_given(limit: WindowLimit) -> Bool {
 // REGISTRY_KEY is sent as a bearer token, or as the password of REGISTRY_USER if that's set.
 data Options {
   limit: RequestCount,  // the most requests that the registry allows in each period
-  per: Period = 1s,     // the length of that period, such as 1s or 1m
+  per: Period = 1s,  // the length of that period, such as 1s or 1m
+  state: cli.File?,  // a folder in which runs keep what they learn, so that a crawl can be resumed
 }
 
-Options is cli.Cli
+Options is cli.Cli { state as "--state DIR" }
 
 // These are the ranges that a WindowLimit can hold.
 type RequestCount = Int where 1 <= it <= 0x7fff_ffff
 type Period = Duration where 0s < it <= 31_622_400s, "must be above 0s, and at most 366 days"
 
-fn configured_registry(limit: WindowLimit) -> Registry {
+data Unusable { folder: cli.File, refusal: state.Refusal }
+
+Unusable is Shown {
+  fn text(self) -> LogLine {
+    "can't use the folder {@folder}: {system.unquoted_line(@refusal.cause())}"
+  }
+}
+
+fn configured_registry(limit: WindowLimit, folder: cli.File?) -> Registry {
   url = settings.url("REGISTRY_URL") else fail settings.invalid("REGISTRY_URL", "isn't set")
-  Registry.new(Sender.new(web.site(url), configured_key(url), limit))
+  (site, key) = (web.site(url), configured_key(url))
+  Registry.new(Sender.new(site, key, limit, configured_state(folder, site)))
+}
+
+fn configured_state(option: cli.File?, site: web.Site) -> State? {
+  folder = try option
+  state.open(folder.path(), site) catch refusal { fail Unusable { folder, refusal } }
 }
 
 fn configured_key(url: Url) -> web.Auth? {
@@ -63,7 +80,7 @@ fn main() -> u8 {
 
   options = cli.read<Options>("schema-crawl") catch e { return cli.report(e) }
   limit = WindowLimit { n: options.limit, per: options.per }
-  var source = configured_registry(limit) catch e {
+  var source = configured_registry(limit, options.state) catch e {
     return io.report(ExitCode.bad_setting.code, "schema-crawl: {e}")
   }
 

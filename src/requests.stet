@@ -5,6 +5,7 @@ import rate_limit { WindowLimit }
 import system
 import web
 import ./pacing { Replies, Turns }
+import ./state { State }
 
 // With these, a request that keeps failing is given up after about two minutes.
 const max_failures = 8
@@ -25,11 +26,21 @@ pub type Failure =
   | unavailable(Text)  // Every attempt failed.
   | locked_out(Text)   // The key isn't accepted, and using it again could get it suspended.
 
-pub type Sender { api: web.Client, limit: WindowLimit, replies: Replies }
+pub type Sender { api: web.Client, limit: WindowLimit, replies: Replies, state: State? }
   claim @limit == @replies.limit  // which main's claims tie to the command line
 
-pub fn Sender.new(site: web.Site, take auth: web.Auth?, limit: WindowLimit) -> Sender {
-  Sender { api: web.Client { site, auth, timeout: time_limit }, limit, replies: Replies.new(limit) }
+pub fn Sender.new(
+  site: web.Site,
+  take auth: web.Auth?,
+  limit: WindowLimit,
+  take state: State? = none,
+) -> Sender {
+  Sender {
+    api: web.Client { site, auth, timeout: time_limit },
+    limit,
+    replies: Replies.new(limit),
+    state,
+  }
 }
 
 // Returns none if the registry says that there's no such subject or version. Being throttled isn't
