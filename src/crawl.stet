@@ -5,9 +5,10 @@ part crawl_terms
 import io
 import ./history { History, Schema, Version }
 import ./listing { Listing }
-import ./registry { Registry, Stopped, Unreadable }
+import ./registry { Registry, Unreadable }
 import ./report { Entry, ExitCode, Report }
 import ./requests
+import ./stopped { Stopped }
 
 pub fn run(edit source: Registry) -> ExitCode {
   // **Unless the crawl is stopped, each listed subject is in the report once,** or was deleted.
@@ -39,7 +40,10 @@ pub fn run(edit source: Registry) -> ExitCode {
   claim before requests.Sender.get(_, _) { not registry.is_locked_out() }
 
   var findings = Report.new()
-  check_all(edit source, edit findings) catch Stopped(e) {
+  {
+    check_all(edit source, edit findings)
+    source.finish()
+  } catch Stopped(e) {
     io.write_stdout(findings.add_gap(:rest_of_registry, e.reason))
   }
 

@@ -80,15 +80,16 @@ fn main() -> u8 {
 
   options = cli.read<Options>("schema-crawl") catch e { return cli.report(e) }
   limit = WindowLimit { n: options.limit, per: options.per }
-  var source = configured_registry(limit, options.state) catch e {
-    return io.report(ExitCode.bad_setting.code, "schema-crawl: {e}")
-  }
-
   with Turns = pacing.even_turns(limit), Http = client.new_pool(quiet: true) {
-    outcome = crawl.run(edit source) catch e {
-      return io.report(ExitCode.incomplete.code, "schema-crawl: the report was lost: {e}")
+    var source = configured_registry(limit, options.state) catch e {
+      return io.report(ExitCode.bad_setting.code, "schema-crawl: {e}")
     }
 
-    outcome.code
+    code = (crawl.run(edit source).code) catch e {
+      io.report(ExitCode.incomplete.code, "schema-crawl: the report was lost: {e}")
+    }
+
+    source.close()
+    code
   }
 }

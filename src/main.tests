@@ -179,7 +179,7 @@ test "the key is sent as a bearer token or a password, and is never shown" {
   with_registry([], () => {
     since = checkpoint()
     expect run_crawl().exit_code == 0
-    wait(1s)  // A run doesn't know of the requests of the one before it.
+    wait(1s)  // Without --state, a run doesn't know of the requests of the one before it.
     expect run_command("REGISTRY_USER=ann --limit 3").exit_code == 0
     calls = since.outgoing_calls("GET /subjects")
     expect calls.size == 6

@@ -3,6 +3,7 @@ import json { Json }
 import ./avro
 import ./layouts { Layout }
 import ./requests { Sender }
+import ./stopped { Stopped }
 
 pub const page_size = 100
 
@@ -11,9 +12,6 @@ const empty_list_delay = 1s
 
 // One thing couldn't be read, and the crawl can go on without it.
 pub data Unreadable { reason: Text }
-
-// The registry is down or won't accept the key, so nothing more should be sent.
-pub data Stopped { reason: Text }
 
 // In a path, -1 would mean the latest version.
 type VersionNumber = Int where it >= 1
@@ -34,6 +32,12 @@ data Reference { subject: Text, version: VersionNumber }
 pub type Registry { sender: Sender, referenced: Map<Reference, StoredSchema> = Map() }
 
 pub fn Registry.new(take sender: Sender) -> Registry { Registry { sender } }
+
+// Call this after the last request.
+pub fn Registry.finish(edit self) { @sender.finish() }
+
+// Call this last, however the crawl has ended.
+pub fn Registry.close(edit self) { @sender.close() }
 
 pub fn Registry.subjects_from(edit self, offset: Int) -> List<Text> {
   claim if succeeds {
@@ -134,7 +138,7 @@ fn Registry.get<T: Json + Owned>(edit self, path: Url) -> T? {
   // **A refused key stops the crawl.**
   claim if is_locked_out() { fails Stopped(_) }
 
-  document = try (@sender.get(path) catch failure {
+  document = try (@sender.get(path) catch requests.Failure(failure) {
     match failure {
       :locked_out(reason) => fail Stopped { reason }
       :unavailable(reason) if @is_down() => fail Stopped { reason }
@@ -147,6 +151,6 @@ fn Registry.get<T: Json + Owned>(edit self, path: Url) -> T? {
 
 // Tells one broken entry, which shouldn't end hours of work, from a registry that's down.
 fn Registry.is_down(edit self) -> Bool {
-  _ = @sender.get("/subjects?offset=0&limit=1") catch _ { return true }
+  _ = @sender.get("/subjects?offset=0&limit=1") catch requests.Failure(_) { return true }
   false
 }

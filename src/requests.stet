@@ -35,12 +35,21 @@ pub fn Sender.new(
   limit: WindowLimit,
   take state: State? = none,
 ) -> Sender {
+  if state is some(earlier) { Turns.pause(earlier.first_wait(limit.per)) }
   Sender {
     api: web.Client { site, auth, timeout: time_limit },
     limit,
     replies: Replies.new(limit),
     state,
   }
+}
+
+pub fn Sender.finish(edit self) {
+  if edit @state is some(shared) { shared.note_end() }
+}
+
+pub fn Sender.close(edit self) {
+  if edit @state is some(shared) { shared.close() }
 }
 
 // Returns none if the registry says that there's no such subject or version. Being throttled isn't
@@ -69,7 +78,9 @@ pub fn Sender.get(edit self, path: Url) -> json.Doc? {
         delay = backoff.delay_after(throttles, first_delay, max_delay)
 
         // If it doesn't say how long to wait, only a whole period is sure to be enough.
-        pause(max(delay, pause_in(sent, @limit.per) else @limit.per), summary(sent))
+        duration = max(delay, pause_in(sent, @limit.per) else @limit.per)
+        @share_pause(duration)
+        pause(duration, summary(sent))
       }
       :failed(reason) => {
         failures += 1
@@ -89,8 +100,12 @@ fn Sender.send_in_turn(edit self, path: Url) -> web.SendResult {
   // **Each request has its own turn, is counted, and has its pause passed on.**
   claim before send(_, _) { rate_limit.wait_for_turn returned _ }
   claim web.Http.send.calls.size <= 1
-  claim any send(_, _) returned sent { identical(result, sent) }
-  claim Replies.count called
+  claim if succeeds {
+    Replies.count called and any send(_, _) returned sent { identical(result, sent) }
+  } else {
+    send never called
+  }
+
   claim after pause_in(_, _) returned some(duration) { Turns.pause(duration) called }
 
   // It's counted when it has ended, and the pause is the one that its own reply asks for now.
@@ -104,20 +119,27 @@ fn Sender.send_in_turn(edit self, path: Url) -> web.SendResult {
     }
   }
 
+  if @state is some(shared) { shared.confirm_saved() }
   rate_limit.wait_for_turn(Turns) catch _ {
     panic("nothing cancels a crawl or gives it a deadline")
   }
 
+  if edit @state is some(shared) { shared.note_sending() }
   sent = send(@api, path)
   @replies.count()
 
   // Any response may ask for a pause, even a successful one.
   if pause_in(sent, @limit.per) is some(duration) {
     Turns.pause(duration)
+    @share_pause(duration)
     log_unreadable(sent, duration)
   }
 
   sent
+}
+
+fn Sender.share_pause(edit self, duration: Duration) {
+  if edit @state is some(shared) { shared.note_pause(duration) }
 }
 
 // `Client.send` would drop the headers of a 200 whose body breaks off, and any Retry-After with

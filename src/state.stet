@@ -3,8 +3,12 @@ import bytes { Bytes }
 import codec
 import io
 import sha256
+import system
+import tasks
 import web
+import ./activity { Activity }
 import ./checked_file { CheckedFile }
+import ./stopped { Stopped }
 
 const record_name = "schema-crawl.state"
 
@@ -20,11 +24,16 @@ pub fn Refusal.cause(self) -> Text {
 }
 
 // `registry` is a hash, since an address may have a secret in it.
-data Record { registry: Text }
+data Record { registry: Text, activity: Activity = activity.never_active }
 
 Record is Bytes { is_saved = true }
 
-pub program_only type State { folder: Path, lock: io.Lock, record: Record }
+pub program_only type State {
+  folder: Path,
+  lock: io.Lock,
+  record: Record,
+  unsaved: Stopped? = none,  // why the record isn't known to be on the disk
+}
 
 // Takes the folder for this run, and creates it if it's missing.
 pub fn open(folder: Path, site: web.Site) -> State {
@@ -47,6 +56,53 @@ fn take_folder(folder: Path, registry: Str) -> State {
   record_file(folder).save(record, durable: true)
   State { folder, lock, record }
 }
+
+// Returns how long this run's first request has to wait, and says so if that's for a pause.
+pub fn State.first_wait(self, period: Duration) -> Duration {
+  now = Clock.now()
+  wait = @record.activity.wait(now, period)
+  if @record.activity.pause_left(now) > 0s {
+    Log.line("an earlier run's pause isn't over, so waiting for {wait.round_up(1s)}")
+  }
+
+  wait
+}
+
+// Call this before each request, once any pause is over.
+pub fn State.note_sending(edit self) {
+  if @record.activity is not :sending { @note(:sending) }
+  @confirm_saved()
+}
+
+// A failure is left for `confirm_saved`, so that the reply which asked for the pause is still read.
+pub fn State.note_pause(edit self, duration: Duration) { @note(:quiet(Clock.now(), duration)) }
+
+pub fn State.note_end(edit self) {
+  if @record.activity is :sending { @note_pause(0s) }
+  @confirm_saved()
+}
+
+pub fn State.confirm_saved(self) {
+  if @unsaved is some(failure) { fail failure }
+}
+
+// The next run wouldn't know of a pause that couldn't be saved, so this keeps it out until then.
+pub fn State.close(edit self) {
+  @note_end() catch e {
+    left = @record.activity.pause_left(Clock.now())
+    if left > 0s {
+      Log.line("{system.unquoted_line(e.reason)}, so waiting out the pause of {left.round_up(1s)}")
+      _ = tasks.sleep(left)
+    }
+  }
+}
+
+fn State.note(edit self, latest: Activity) {
+  @record.activity = latest
+  record_file(@folder).save(@record, durable: true) catch e { @unsaved = saving_failed(e) }
+}
+
+fn saving_failed(e: io.Error) -> Stopped { Stopped { reason: "saving failed: {e.unquoted()}" } }
 
 fn record_file(folder: Path) -> CheckedFile {
   CheckedFile { path: "{folder}/{record_name}", label: record_name }

@@ -1,0 +1,26 @@
+// What a run tells the next one about its requests, and how long that one has to wait.
+
+// A run is `sending` from before a request until it's given a pause, or ends. So most requests need
+// no save, and a kill can't hide one. While it's `quiet`, no request has ended after `since`.
+pub type Activity = sending | quiet(since: Moment, pause: Duration)
+
+pub const never_active = Activity.quiet(Moment.epoch(), 0s)
+
+pub fn Activity.pause_left(self, now: Moment) -> Duration {
+  :quiet(since, pause) = self else return 0s
+  time_left(pause, since, now)
+}
+
+// Once a whole period has passed, no earlier request counts toward the limit.
+pub fn Activity.wait(self, now: Moment, period: Duration) -> Duration {
+  match self {
+    :sending => period
+    :quiet(since, pause) => time_left(max(pause, period), since, now)
+  }
+}
+
+// If the clock has been set back, it may be that no time has passed.
+fn time_left(duration: Duration, since: Moment, now: Moment) -> Duration {
+  passed = max(now - since, 0s)
+  max(duration - passed, 0s)
+}
