@@ -17,10 +17,10 @@ pub fn CheckedFile.load<T: Bytes<Anywhere> + Owned>(self) -> Contents<T> {
   :intact(bytes.try_decode<T>(body) else return :damaged)
 }
 
-// A kill leaves the old contents or the new. So does a power cut, if it's `durable`.
-pub fn CheckedFile.save<T: Bytes<Anywhere>>(self, value: T, durable: Bool) {
+// A kill or a power cut leaves the old contents or the new.
+pub fn CheckedFile.save<T: Bytes<Anywhere>>(self, value: T) {
   body = bytes.encode(value)
-  io.save(@path, concat([@checksum(body), body]), durable)
+  io.save(@path, concat([@checksum(body), body]))
 }
 
 fn CheckedFile.checksum(self, body: [u8]) -> [u8; checksum_size] {

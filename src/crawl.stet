@@ -3,7 +3,9 @@
 part crawl_terms
 
 import io
+import system
 import ./history { History, Schema, Version }
+import ./known_versions { KnownVersions }
 import ./listing { Listing }
 import ./registry { Registry, Unreadable }
 import ./report { Entry, ExitCode, Report }
@@ -128,7 +130,7 @@ fn check_subject(edit source: Registry, edit findings: Report, subject: Str) {
     any Registry.version_numbers(_, asked) returned listed {
       asked == subject and match listed {
         none => findings.entries == old findings.entries
-        some(numbers) => any fetch_history(_, name, wanted) returned versions {
+        some(numbers) => any fetch_history(_, name, wanted, _) returned versions {
           name == subject
             and wanted == numbers
             and findings.entries == old findings.entries + [Entry.checked(subject, versions.pairs)]
@@ -145,17 +147,28 @@ fn check_subject(edit source: Registry, edit findings: Report, subject: Str) {
   }
 
   numbers = source.version_numbers(subject) else return
-  versions = fetch_history(edit source, subject, numbers)
+  var known = source.known_versions(subject, numbers)
+  versions = fetch_history(edit source, subject, numbers, edit known) catch Stopped(cause) {
+    known.save() catch e { Log.line("{system.unquoted_line(e.reason)}") }
+    fail cause
+  }
+
+  known.save()
   io.write_stdout(findings.add_subject(subject, versions.pairs))
 }
 
-fn fetch_history(edit source: Registry, subject: Str, listed: [Int]) -> History {
+fn fetch_history(
+  edit source: Registry,
+  subject: Str,
+  listed: [Int],
+  edit known: KnownVersions,
+) -> History {
   // **Each version that's listed is in the history,** unless it's the only one or has been deleted.
   claim if succeeds {
     every number in listed {
       result.has(number)
         or listed.all(other => other == number)
-        or Registry.layout(_, subject, number) returned none
+        or Registry.layout(_, subject, number, _) returned none
     }
   }
 
@@ -172,8 +185,8 @@ fn fetch_history(edit source: Registry, subject: Str, listed: [Int]) -> History 
       every newer in listed {
         if older < newer and not listed.any(number => older < number < newer) {
           result.pairs.count(pair => pair.older == older and pair.newer == newer) == 1
-            or Registry.layout(_, subject, older) returned none
-            or Registry.layout(_, subject, newer) returned none
+            or Registry.layout(_, subject, older, _) returned none
+            or Registry.layout(_, subject, newer, _) returned none
         }
       }
     }
@@ -186,6 +199,15 @@ fn fetch_history(edit source: Registry, subject: Str, listed: [Int]) -> History 
 
   // A lone version is in no pair, so it isn't worth a request.
   if numbers.size <= 1 { return versions }
+
+  // Its reply decides whether the other saved ones need a request.
+  newest = known.newest_saved
+  newest_schema = if newest is some(number) {
+    fetch_schema(edit source, subject, number, edit known)
+  } else {
+    none
+  }
+
   for i, number in numbers {
     invariant not registry.is_locked_out()
     invariant if versions.latest is some(latest) {
@@ -193,7 +215,7 @@ fn fetch_history(edit source: Registry, subject: Str, listed: [Int]) -> History 
     }
 
     invariant every done in numbers[..i] {
-      versions.has(done) or Registry.layout(_, subject, done) returned none
+      versions.has(done) or Registry.layout(_, subject, done, _) returned none
     }
 
     // Nothing enters the history but what was fetched.
@@ -201,7 +223,13 @@ fn fetch_history(edit source: Registry, subject: Str, listed: [Int]) -> History 
       listed.has(version.number) and was_fetched(subject, version)
     }
 
-    schema = fetch_schema(edit source, subject, number) else continue
+    fetched = if number == newest {
+      copy newest_schema
+    } else {
+      fetch_schema(edit source, subject, number, edit known)
+    }
+
+    schema = fetched else continue
     versions.add(Version { number, schema })
   }
 
@@ -221,7 +249,15 @@ fn fetch_history(edit source: Registry, subject: Str, listed: [Int]) -> History 
   versions
 }
 
-fn fetch_schema(edit source: Registry, subject: Str, number: Int) -> Schema? {
-  layout = source.layout(subject, number) catch Unreadable(e) { return :unreadable(e.reason) }
+fn fetch_schema(
+  edit source: Registry,
+  subject: Str,
+  number: Int,
+  edit known: KnownVersions,
+) -> Schema? {
+  layout = source.layout(subject, number, edit known) catch Unreadable(e) {
+    return :unreadable(e.reason)
+  }
+
   :layout(try layout)
 }

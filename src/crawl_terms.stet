@@ -33,10 +33,10 @@ spec fn was_all_listed() -> Bool {
 
 spec fn was_fetched(subject: Str, version: Version) -> Bool {
   match version.schema {
-    :layout(layout) => any Registry.layout(_, name, number) returned some(sent) {
+    :layout(layout) => any Registry.layout(_, name, number, _) returned some(sent) {
       name == subject and number == version.number and identical(sent, layout)
     }
-    :unreadable(reason) => any Registry.layout(_, name, number) failed Unreadable(e) {
+    :unreadable(reason) => any Registry.layout(_, name, number, _) failed Unreadable(e) {
       name == subject and number == version.number and e.reason == reason
     }
   }

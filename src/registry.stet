@@ -1,9 +1,11 @@
 // The parts of the Confluent Schema Registry's API that a crawl uses.
 import json { Json }
 import ./avro
+import ./known_versions { KnownVersions }
 import ./layouts { Layout }
 import ./requests { Sender }
 import ./stopped { Stopped }
+import ./stored_schema { Reference, StoredSchema, VersionNumber }
 
 pub const page_size = 100
 
@@ -13,23 +15,14 @@ const empty_list_delay = 1s
 // One thing couldn't be read, and the crawl can go on without it.
 pub data Unreadable { reason: Text }
 
-// In a path, -1 would mean the latest version.
-type VersionNumber = Int where it >= 1
+data VersionId { subject: Text, version: Int }
 
-data StoredSchema {
-  version: VersionNumber,
-  schema: Text,
-  schema_type: Text = "AVRO",
-  references: List<Reference> = [],
+fn id_of(reference: Reference) -> VersionId {
+  VersionId { subject: reference.subject, version: reference.version }
 }
 
-StoredSchema is Json { casing = :camel }
-
-// Another subject's version, which defines types that a schema uses by name.
-data Reference { subject: Text, version: VersionNumber }
-
 // Many schemas share a reference, and a version never changes, so each is fetched once.
-pub type Registry { sender: Sender, referenced: Map<Reference, StoredSchema> = Map() }
+pub type Registry { sender: Sender, referenced: Map<VersionId, StoredSchema> = Map() }
 
 pub fn Registry.new(take sender: Sender) -> Registry { Registry { sender } }
 
@@ -70,14 +63,24 @@ pub fn Registry.version_numbers(edit self, subject: Str) -> List<Int>? {
   fail Unreadable { reason: "the registry lists no versions" }
 }
 
+pub fn Registry.known_versions(self, subject: Str, listed: [Int]) -> KnownVersions {
+  known_versions.load(@sender.state?.versions_file(subject), listed)
+}
+
 // Returns none if the version has been deleted.
-pub fn Registry.layout(edit self, subject: Str, number: Int) -> Layout? {
+pub fn Registry.layout(edit self, subject: Str, number: Int, edit known: KnownVersions) -> Layout? {
   claim if succeeds and result is none { is_deleted() and Sender.get.calls.size == 1 }
   claim if succeeds { Sender.get never failed }
   claim if is_locked_out() { fails Stopped(_) }
 
-  stored = try @stored_schema(subject, number)
-  var seen = Set<Reference>()
+  stored = known.get(number) else {
+    sent = try @stored_schema(subject, number)
+    known.add(sent)
+    sent
+  }
+
+  check_is_avro(stored)
+  var seen = Set<VersionId>()
   imports = @imports_of(stored, edit seen)
   avro.parse(stored.schema, imports) catch e {
     fail Unreadable { reason: "invalid Avro: {e.reason}" }
@@ -90,15 +93,15 @@ spec fn is_deleted() -> Bool { last Sender.get returned none and Sender.get neve
 pub spec fn is_locked_out() -> Bool { Sender.get failed :locked_out(_) }
 
 // Returns the schemas that this one refers to, directly or not, each after those that it needs.
-fn Registry.imports_of(edit self, stored: StoredSchema, edit seen: Set<Reference>) -> List<Text> {
+fn Registry.imports_of(edit self, stored: StoredSchema, edit seen: Set<VersionId>) -> List<Text> {
   claim if succeeds { Sender.get never failed }
   claim if is_locked_out() { fails Stopped(_) }
   claim before Sender.get(_, _) { not is_locked_out() }
 
   var imports = List<Text>()
   for reference in stored.references {
-    if not seen.add(reference) { continue }
-    target = @follow(reference) catch Unreadable(e) {
+    if not seen.add(id_of(reference)) { continue }
+    target = @follow(id_of(reference)) catch Unreadable(e) {
       fail Unreadable {
         reason: "its reference {reference.subject} v{reference.version}: {e.reason}",
       }
@@ -111,10 +114,11 @@ fn Registry.imports_of(edit self, stored: StoredSchema, edit seen: Set<Reference
   imports
 }
 
-fn Registry.follow(edit self, reference: Reference) -> StoredSchema {
+fn Registry.follow(edit self, reference: VersionId) -> StoredSchema {
   if @referenced.get(reference) is some(known) { return known }
   stored = @stored_schema(reference.subject, reference.version)
     else fail Unreadable { reason: "it doesn't exist" }
+  check_is_avro(stored)
   @referenced[reference] = stored
   stored
 }
@@ -125,11 +129,13 @@ fn Registry.stored_schema(edit self, subject: Str, number: Int) -> StoredSchema?
     fail Unreadable { reason: "the registry sent version {stored.version} instead" }
   }
 
+  stored
+}
+
+fn check_is_avro(stored: StoredSchema) {
   if stored.schema_type != "AVRO" {
     fail Unreadable { reason: "it's a {stored.schema_type} schema, and only Avro is read" }
   }
-
-  stored
 }
 
 fn Registry.get<T: Json + Owned>(edit self, path: Url) -> T? {

@@ -26,7 +26,12 @@ pub type Failure =
   | unavailable(Text)  // Every attempt failed.
   | locked_out(Text)   // The key isn't accepted, and using it again could get it suspended.
 
-pub type Sender { api: web.Client, limit: WindowLimit, replies: Replies, state: State? }
+pub type Sender {
+  api: web.Client,
+  limit: WindowLimit,
+  replies: Replies,
+  pub readonly state: State?,
+}
   claim @limit == @replies.limit  // which main's claims tie to the command line
 
 pub fn Sender.new(

@@ -11,6 +11,8 @@ import ./checked_file { CheckedFile }
 import ./stopped { Stopped }
 
 const record_name = "schema-crawl.state"
+const versions_prefix = "schema-crawl-"
+const versions_suffix = ".versions"
 
 pub type Refusal = in_use | other_registry | damaged | inaccessible(io.Error)
 
@@ -44,17 +46,31 @@ pub fn open(folder: Path, site: web.Site) -> State {
 fn take_folder(folder: Path, registry: Str) -> State {
   io.make_folders(folder)
   lock = io.lock("{folder}/", 0s) catch io.Error { reason: :busy, .. } { fail Refusal.in_use }
+  versions_files = io.list_names(folder).filter(name => is_versions_file(name))
   record = match record_file(folder).load<Record>() {
     :intact(saved) => saved
-    :missing => Record { registry }
+    :missing if versions_files.is_empty() => Record { registry }
+    :missing => Record { registry, activity: :sending }  // Some run has been here.
     :damaged => fail Refusal.damaged
   }
 
   if record.registry != registry { fail Refusal.other_registry }
 
-  // Saving it even if it's unchanged shows that the folder can be written.
-  record_file(folder).save(record, durable: true)
+  // These show, before anything is sent, that each file and the folder can be written.
+  for name in versions_files { _ = io.open_to_write("{folder}/{name}", create: false) }
+  record_file(folder).save(record)
   State { folder, lock, record }
+}
+
+// A subject's name may be too long for a file's, or differ from another only in its case.
+pub fn State.versions_file(self, subject: Str) -> CheckedFile {
+  label = hash("{@record.registry} {subject}")
+  name = versions_prefix + label + versions_suffix
+  CheckedFile { path: "{@folder}/{name}", label }
+}
+
+fn is_versions_file(name: Str) -> Bool {
+  name.starts_with(versions_prefix) and name.ends_with(versions_suffix)
 }
 
 // Returns how long this run's first request has to wait, and says so if that's for a pause.
@@ -99,10 +115,10 @@ pub fn State.close(edit self) {
 
 fn State.note(edit self, latest: Activity) {
   @record.activity = latest
-  record_file(@folder).save(@record, durable: true) catch e { @unsaved = saving_failed(e) }
+  record_file(@folder).save(@record) catch e { @unsaved = saving_failed(e) }
 }
 
-fn saving_failed(e: io.Error) -> Stopped { Stopped { reason: "saving failed: {e.unquoted()}" } }
+pub fn saving_failed(e: io.Error) -> Stopped { Stopped { reason: "saving failed: {e.unquoted()}" } }
 
 fn record_file(folder: Path) -> CheckedFile {
   CheckedFile { path: "{folder}/{record_name}", label: record_name }

@@ -1,0 +1,67 @@
+// The versions of one subject that needn't be asked for again.
+//
+// A subject can be deleted and created again with the same numbers. So nothing that was saved is
+// used until the registry has sent the newest of it again, unchanged.
+import bytes { Bytes }
+import ./checked_file { CheckedFile }
+import ./state
+import ./stored_schema { StoredSchema }
+
+data Saved { versions: List<StoredSchema> }
+
+Saved is Bytes { is_saved = true }
+
+pub type KnownVersions {
+  file: CheckedFile?,
+  saved: Map<Int, StoredSchema>,            // by an earlier run, and still listed
+  pub readonly newest_saved: Int?,          // the one to fetch first
+  current: Map<Int, StoredSchema> = Map(),  // sent in this run, or shown to be unchanged
+  is_file_outdated: Bool,
+}
+
+// With no file, nothing is kept.
+pub fn load(take file: CheckedFile?, listed: [Int]) -> KnownVersions {
+  numbers = Set.of(listed)
+  earlier = if file is some(source) { read_versions(source) } else { [] }
+  var saved = Map.of(earlier, stored => (Int(stored.version), stored))
+  saved.retain((number, _) => numbers.has(number))
+  KnownVersions {
+    file,
+    newest_saved: saved.keys().max(),
+    is_file_outdated: saved.size < earlier.size,
+    saved,
+  }
+}
+
+fn read_versions(file: CheckedFile) -> List<StoredSchema> {
+  contents = file.load<Saved>() catch _ { :damaged }
+  match contents {
+    :intact(saved) => saved.versions
+    :missing => []
+    :damaged => {
+      Log.line("{file.path.display()} is damaged or unreadable, so fetching its versions again")
+      []
+    }
+  }
+}
+
+pub fn KnownVersions.get(self, number: Int) -> StoredSchema? { @current.get(number) }
+
+// Call this with each version that the registry sends.
+pub fn KnownVersions.add(edit self, sent: StoredSchema) {
+  if @file is none { return }
+  if @newest_saved == sent.version and @saved.get(sent.version) == sent {
+    @current = @saved
+  } else {
+    @current[sent.version] = sent
+    @is_file_outdated = true
+  }
+}
+
+// What wasn't shown to be unchanged is dropped, or a newer version would later vouch for it. If
+// nothing was sent, there's no such version, and the file is as good as it was.
+pub fn KnownVersions.save(self) {
+  file = @file else return
+  if @current.is_empty() or not @is_file_outdated { return }
+  file.save(Saved { versions: @current.values() }) catch e { fail state.saving_failed(e) }
+}
