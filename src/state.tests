@@ -1,5 +1,6 @@
 // These tests run the real main several times with one folder, on a simulated machine.
 import json
+import tasks
 import server/scenarios {
   CommandResult, FakeResponse, HostProcess, PeerRequest, Peers, count_writes_containing, main_host,
   move_clock, power_loss, peer_address, run_command, set_disk_fault, start_command, wait, wait_for,
@@ -572,4 +573,131 @@ test "a full disk stops the crawl, which can then be resumed" {
     set_disk_fault(:ok)
     expect run_fetching(all_versions) == usual_result
   })
+}
+
+// ## Whatever happens to earlier runs
+
+test "after a kill, a power cut or a failing disk at any step, the next run is right" {
+  options = "--limit 2 --per 500ms --state saved"
+  is_recreated = each(false, true)
+  with_usual_registry(() => {
+    if is_recreated {
+      recreate_orders()
+      expect run_command(options).exit_code == 1
+      Peers.subjects["orders"] = numbered([order(long), order(long), order(int)])
+    }
+
+    first = simulate(only: [:crash, :power_loss, :error], () => run_command(options))
+    if first.exit_code == 1 { expect first.stdout == usual_report }
+    run = run_command(options)
+    expect run.exit_code == 1 and run.stdout == usual_report
+    expect is_within_limit(2, 500ms)
+
+    expect run_fetching(newest_versions) == usual_result
+    expect all_files().size == 3
+  })
+}
+
+test "of runs that start together, each is refused or right, and all keep to one limit" {
+  options = "--limit 2 --per 500ms --state saved"
+  with_usual_registry(() => {
+    runs = simulate(only: [], () => tasks.map_index(3, _ => run_command(options)))
+    stderr = "schema-crawl: can't use the folder saved: another run is using it\n"
+    expect runs.all(run => run == usual_result or run == CommandResult { exit_code: 2, stderr })
+    expect runs.has(usual_result) and is_within_limit(2, 500ms)
+  })
+}
+
+// ## Many runs against a model
+
+table Layout | schema: Str {
+  narrow     | int
+  wide       | long
+  broken     | `"Order"`
+}
+
+type Number = Int where 1 <= it <= 4
+
+// A run's `trouble` is with its request for one version.
+type Trouble = bad_request | refused_key | killed
+type Round { layouts: [Layout?; 4], trouble: (Number, Trouble)? }
+type Rounds = List<Round> where 2 <= it.size <= 5
+
+// What the ticket says that a run fetches, and what it goes by, given what's been saved.
+data Plan { fetches: List<Int>, versions: Map<Int, Version> }
+
+fn plan(saved: Map<Int, Version>, listed: Map<Int, Version>, failing: Int?) -> Plan {
+  if listed.size == 1 { return Plan { fetches: [], versions: Map() } }
+  newest = listed.keys().filter(number => saved.has(number)).max()
+  is_unchanged = newest is some(number) and failing != number and saved[number] == listed[number]
+  var result = Plan { fetches: [], versions: Map() }
+  for number, version in listed {
+    if is_unchanged and saved.has(number) and newest != number {
+      result.versions[number] = saved[number]
+    } else {
+      result.fetches.push(number)
+      if failing != number { result.versions[number] = version }
+    }
+  }
+
+  result
+}
+
+fn crawl_without_state() -> CommandResult { run_command("--limit 1000") }
+
+test "however the registry changes and earlier runs end, a run's report is a fresh one's" (
+  rounds: Rounds,
+) {
+  with_usual_registry(() => {
+    _ = Peers.subjects.swap_remove("users")
+    var saved = Map<Int, Version>()
+    for round in rounds {
+      var listed = Map<Int, Version>()
+      for i, layout in round.layouts {
+        if layout is some(chosen) { listed[i + 1] = Version { schema: chosen.schema } }
+      }
+
+      if listed.is_empty() { continue }
+      Peers.subjects["orders"] = listed
+      Peers.odd_replies = Map()
+      Peers.arrivals = []
+      saved = if round.trouble is some((number, trouble)) {
+        troubled_run(saved, listed, number, trouble)
+      } else {
+        expected = plan(saved, listed, none)
+        run = run_fetching(expected.fetches.map(number => "orders/{number}"))
+
+        // The one exception: an older version is replaced, and the newest saved one isn't.
+        for number, version in expected.versions { Peers.subjects["orders"][number] = version }
+        expect run == crawl_without_state()
+        if expected.versions.is_empty() { saved } else { expected.versions }
+      }
+    }
+  })
+}
+
+// Returns what's saved afterward.
+fn troubled_run(
+  saved: Map<Int, Version>,
+  listed: Map<Int, Version>,
+  number: Int,
+  trouble: Trouble,
+) -> Map<Int, Version> {
+  path = "subjects/orders/versions/{number}"
+  status = if trouble is :bad_request { 400 } else { 403 }
+  Peers.odd_replies[path] = FakeResponse { status, delay_ms: 2000 }
+  process = start_command(usual_options)
+  wait_for(1m, () => has_arrived(path) or process.exit_code() is not none)
+  if trouble is :killed and has_arrived(path) {
+    kill(process)
+    return saved
+  }
+
+  expect process.wait_for_exit(1m) is some(code) and (code == 3 or not has_arrived(path))
+  var expected = plan(saved, listed, number)
+  expected.versions.retain((kept, _) => {
+    has_arrived("subjects/orders/versions/{kept}") or not expected.fetches.has(kept)
+  })
+
+  if expected.versions.is_empty() { saved } else { expected.versions }
 }
