@@ -13,6 +13,24 @@ pub fn Activity.pause_left(self, now: Moment) -> Duration {
 
 // Once a whole period has passed, no earlier request counts toward the limit.
 pub fn Activity.wait(self, now: Moment, period: Duration) -> Duration {
+  require period > 0s
+
+  // **The wait ends after any pause, and a whole period after any request.**
+  claim match self {
+    :sending => result >= period
+    :quiet(since, pause) => {
+      passed = max(now.micros() - since.micros(), 0) + result.micros()
+      passed >= pause.micros() and passed >= period.micros()
+    }
+  }
+
+  // **It's no longer than a period or the rest of the pause,** and is nothing once both are over.
+  claim result <= period
+    or (self is :quiet(since, pause)
+      and result <= pause
+      and now.micros() + result.micros() <= since.micros() + pause.micros())
+  claim if self is :quiet(since, pause) and now - since >= max(pause, period) { result == 0s }
+
   match self {
     :sending => period
     :quiet(since, pause) => time_left(max(pause, period), since, now)

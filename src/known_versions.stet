@@ -17,10 +17,24 @@ pub type KnownVersions {
   pub readonly newest_saved: Int?,          // the one to fetch first
   current: Map<Int, StoredSchema> = Map(),  // sent in this run, or shown to be unchanged
   is_file_outdated: Bool,
+  sent: ProofOnly<List<StoredSchema>> = proof_only([]),  // all that were added
 }
+  // **A version is known only if it was sent in this run, or the newest saved one was, unchanged.**
+  claim every number, stored in @current {
+    @sent.has(stored)
+      or (@saved.get(number) == stored
+        and @sent.any(
+          again => @newest_saved == again.version and @saved.get(again.version) == again
+        ))
+  }
+  claim every number, _ in @saved { @newest_saved is some(newest) and number <= newest }
 
 // With no file, nothing is kept.
 pub fn load(take file: CheckedFile?, listed: [Int]) -> KnownVersions {
+  // **Only what's listed now counts,** and none of it is known yet.
+  claim every number, _ in result.saved { listed.has(number) }
+  claim result.sent.is_empty() and result.current.is_empty()
+
   numbers = Set.of(listed)
   earlier = if file is some(source) { read_versions(source) } else { [] }
   var saved = Map.of(earlier, stored => (Int(stored.version), stored))
@@ -50,6 +64,7 @@ pub fn KnownVersions.get(self, number: Int) -> StoredSchema? { @current.get(numb
 // Call this with each version that the registry sends.
 pub fn KnownVersions.add(edit self, sent: StoredSchema) {
   if @file is none { return }
+  @sent = proof_only(@sent + [sent])
   if @newest_saved == sent.version and @saved.get(sent.version) == sent {
     @current = @saved
   } else {
@@ -61,6 +76,8 @@ pub fn KnownVersions.add(edit self, sent: StoredSchema) {
 // What wasn't shown to be unchanged is dropped, or a newer version would later vouch for it. If
 // nothing was sent, there's no such version, and the file is as good as it was.
 pub fn KnownVersions.save(self) {
+  claim before CheckedFile.save<Saved>(_, kept) { kept.versions == @current.values() }
+
   file = @file else return
   if @current.is_empty() or not @is_file_outdated { return }
   file.save(Saved { versions: @current.values() }) catch e { fail state.saving_failed(e) }

@@ -8,6 +8,7 @@ import rate_limit { WindowLimit }
 import settings
 import system
 import web
+import ./checked_file
 import ./crawl
 import ./pacing { Turns }
 import ./registry { Registry }
@@ -17,6 +18,9 @@ import ./state { State }
 
 // Nothing reaches the registry except in its turn.
 claim never uses network except [requests.Sender.send_in_turn]
+
+// Nothing is written but by a whole, checked save.
+claim never uses files except [files.read, state.take_folder, checked_file.CheckedFile.save]
 
 // The turns and the count of replies both get the limit that the command line gives.
 claim before pacing.even_turns(limit) { is_given(limit) }
@@ -74,6 +78,9 @@ fn main() -> u8 {
   claim every crawl.run returned outcome { result == outcome.code }
   claim if crawl.run failed _ { result == 3 }
   claim crawl.run called or cli.read<Options> failed _ or configured_registry failed _
+
+  // **A run that's refused its folder sends nothing,** and exits with 2.
+  claim if state.open failed _ { result == 2 and crawl.run never called }
 
   // A second count would start from nothing.
   claim pacing.even_turns.calls.size <= 1 and pacing.Replies.new.calls.size <= 1

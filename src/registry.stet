@@ -73,6 +73,13 @@ pub fn Registry.layout(edit self, subject: Str, number: Int, edit known: KnownVe
   claim if succeeds { Sender.get never failed }
   claim if is_locked_out() { fails Stopped(_) }
 
+  // **Only what the registry sent for this very version becomes known.**
+  claim before KnownVersions.add(_, added) {
+    added.version == number
+      and last Registry.stored_schema(_, subject, number) returned sent
+      and sent == added
+  }
+
   stored = known.get(number) else {
     sent = try @stored_schema(subject, number)
     known.add(sent)

@@ -40,6 +40,14 @@ pub fn Sender.new(
   limit: WindowLimit,
   take state: State? = none,
 ) -> Sender {
+  // **The first turn waits for earlier runs.**
+  claim if state is not none {
+    result.state is not none
+      and any State.first_wait(_, period) returned wait {
+        period == limit.per and Turns.pause(wait) called
+      }
+  }
+
   if state is some(earlier) { Turns.pause(earlier.first_wait(limit.per)) }
   Sender {
     api: web.Client { site, auth, timeout: time_limit },
@@ -122,6 +130,13 @@ fn Sender.send_in_turn(edit self, path: Url) -> web.SendResult {
         and Clock.now returned now
         and if asked is some(duration) { Turns.pause(duration) called }
     }
+  }
+
+  // **With a folder, each request and each pause is noted for later runs.**
+  claim (@state is none) == ((old @state) is none)
+  claim before send(_, _) { (old @state) is none or last State.note_sending returned _ }
+  claim after pause_in(_, _) returned some(duration) {
+    (old @state) is none or State.note_pause(_, duration) called
   }
 
   if @state is some(shared) { shared.confirm_saved() }

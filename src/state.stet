@@ -44,6 +44,21 @@ pub fn open(folder: Path, site: web.Site) -> State {
 }
 
 fn take_folder(folder: Path, registry: Str) -> State {
+  // **A folder is only saved to once it's locked,** and is known to be new or this registry's.
+  claim before CheckedFile.save<Record>(_, _) {
+    io.lock returned _
+      and any CheckedFile.load<Record>(_) returned found {
+        found is :missing or (found is :intact(earlier) and earlier.registry == registry)
+      }
+  }
+
+  // **What an earlier run noted is kept.**
+  claim every CheckedFile.load<Record>(_) returned found {
+    if succeeds and found is :intact(earlier) { result.record == earlier }
+  }
+
+  claim if succeeds { was_saved(result.record) }
+
   io.make_folders(folder)
   lock = io.lock("{folder}/", 0s) catch io.Error { reason: :busy, .. } { fail Refusal.in_use }
   versions_files = io.list_names(folder).filter(name => is_versions_file(name))
@@ -75,6 +90,9 @@ fn is_versions_file(name: Str) -> Bool {
 
 // Returns how long this run's first request has to wait, and says so if that's for a pause.
 pub fn State.first_wait(self, period: Duration) -> Duration {
+  require period > 0s
+  claim any Clock.now() returned now { result == @record.activity.wait(now, period) }
+
   now = Clock.now()
   wait = @record.activity.wait(now, period)
   if @record.activity.pause_left(now) > 0s {
@@ -86,19 +104,36 @@ pub fn State.first_wait(self, period: Duration) -> Duration {
 
 // Call this before each request, once any pause is over.
 pub fn State.note_sending(edit self) {
+  // **It only succeeds if the saved record says that a run is sending.**
+  claim if succeeds {
+    @record.activity is :sending
+      and (was_saved(@record) or (@record == old @record and (old @unsaved) is none))
+  }
+
   if @record.activity is not :sending { @note(:sending) }
   @confirm_saved()
 }
 
 // A failure is left for `confirm_saved`, so that the reply which asked for the pause is still read.
-pub fn State.note_pause(edit self, duration: Duration) { @note(:quiet(Clock.now(), duration)) }
+pub fn State.note_pause(edit self, duration: Duration) {
+  // **The pause is saved, or else the failure is kept.**
+  claim any Clock.now() returned now { @record.activity == :quiet(now, duration) }
+  claim was_saved(@record) or @unsaved is not none
+
+  @note(:quiet(Clock.now(), duration))
+}
 
 pub fn State.note_end(edit self) {
+  // **A pause outlasts the run.**
+  claim if (old @record.activity) is not :sending { @record == old @record }
+
   if @record.activity is :sending { @note_pause(0s) }
   @confirm_saved()
 }
 
 pub fn State.confirm_saved(self) {
+  claim succeeds == (@unsaved is none)
+
   if @unsaved is some(failure) { fail failure }
 }
 
@@ -116,6 +151,10 @@ pub fn State.close(edit self) {
 fn State.note(edit self, latest: Activity) {
   @record.activity = latest
   record_file(@folder).save(@record) catch e { @unsaved = saving_failed(e) }
+}
+
+spec fn was_saved(record: Record) -> Bool {
+  any CheckedFile.save<Record>(_, saved) returned _ { saved == record }
 }
 
 pub fn saving_failed(e: io.Error) -> Stopped { Stopped { reason: "saving failed: {e.unquoted()}" } }
