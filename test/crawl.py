@@ -1,6 +1,6 @@
 #!/usr/bin/env python3
 # Runs the built program against a registry on a real socket, to check its pacing by a real clock,
-# and to try a large registry and very large layouts.
+# to kill and resume it on a real disk, and to try a large registry and very large layouts.
 import http.server
 import json
 import os
@@ -50,17 +50,23 @@ server = http.server.ThreadingHTTPServer(("127.0.0.1", int(os.environ["PORT"])),
 threading.Thread(target=server.serve_forever, daemon=True).start()
 
 
-def run_program(subjects, limit, throttled=None, stdout=subprocess.PIPE):
+SETTINGS = {**os.environ, "REGISTRY_URL": os.environ["URL"]}
+
+
+def command_for(limit, state):
+    return [os.environ["PROGRAM"], "--limit", str(limit)] + (["--state", state] if state else [])
+
+
+def run_program(subjects, limit, throttled=None, stdout=subprocess.PIPE, state=None):
     Registry.subjects, Registry.throttled, Registry.arrivals = subjects, throttled, []
-    settings = {**os.environ, "REGISTRY_URL": os.environ["URL"]}
-    command = [os.environ["PROGRAM"], "--limit", str(limit)]
+    command = command_for(limit, state)
     return subprocess.run(
-        command, env=settings, stdout=stdout, stderr=subprocess.PIPE, text=True, timeout=300
+        command, env=SETTINGS, stdout=stdout, stderr=subprocess.PIPE, text=True, timeout=300
     )
 
 
-def crawl(subjects, limit, throttled=None):
-    run = run_program(subjects, limit, throttled)
+def crawl(subjects, limit, throttled=None, state=None):
+    run = run_program(subjects, limit, throttled, state=state)
     assert run.returncode == 1, (run.returncode, run.stderr, run.stdout[-500:])
     return run.stdout.splitlines()
 
@@ -99,6 +105,35 @@ def test_many_subjects():
             "  forward: R.f0: written as long, but read as int",
         ]
     assert crawl(subjects, limit=1_000_000)[:-1] == expected
+    requests = len(Registry.arrivals)
+    for saved in (0, 2 * len(subjects)):
+        assert crawl(subjects, limit=1_000_000, state="many")[:-1] == expected
+        assert len(Registry.arrivals) == requests - saved
+
+
+def test_kill_in_a_pause():
+    subjects = registry_of(6)
+    expected = crawl(subjects, limit=1000)
+    requests = len(Registry.arrivals)
+
+    # The last subject's list of versions gets the 429.
+    Registry.retry_after, Registry.throttled, Registry.arrivals = "5", requests - 3, []
+    command = command_for(1000, "killed")
+    with subprocess.Popen(
+        command, env=SETTINGS, stdout=subprocess.DEVNULL, stderr=subprocess.PIPE, text=True
+    ) as first:
+        try:
+            assert "status 429" in first.stderr.readline()
+            throttled_at = Registry.arrivals[-1]
+            refused = run_program(subjects, limit=1000, state="killed")
+        finally:
+            first.kill()
+    assert refused.returncode == 2 and "another run is using it" in refused.stderr, refused
+    assert Registry.arrivals == []
+
+    assert crawl(subjects, limit=1000, state="killed") == expected
+    assert Registry.arrivals[0] - throttled_at >= 5
+    assert len(Registry.arrivals) == requests - 2 * 5
 
 
 def test_large_layouts():
@@ -108,6 +143,8 @@ def test_large_layouts():
     lines = crawl({"deep": deep, "wide": wide}, limit=1000)
     assert lines[1] == "  forward: R0.f0: written as long, but read as int", lines[:2]
     assert len(lines) == 100_004, len(lines)
+    for _ in range(2):
+        assert crawl({"deep": deep, "wide": wide}, limit=1000, state="large") == lines
 
 
 def test_deep_default():
@@ -144,6 +181,7 @@ def test_lost_report():
 
 test_pacing("2")
 test_pacing("1, " * 50_000 + "2")
+test_kill_in_a_pause()
 test_lost_report()
 test_many_subjects()
 test_large_layouts()
