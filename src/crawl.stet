@@ -146,6 +146,11 @@ fn check_subject(edit source: Registry, edit findings: Report, subject: Str) {
     has_printed(old findings, findings)
   }
 
+  // **Only its own saved versions are looked for,** among those that are listed now.
+  claim before Registry.known_versions(_, name, wanted) {
+    name == subject and last Registry.version_numbers returned listed and listed == wanted
+  }
+
   numbers = source.version_numbers(subject) else return
   var known = source.known_versions(subject, numbers)
   versions = fetch_history(edit source, subject, numbers, edit known) catch Stopped(cause) {

@@ -59,7 +59,11 @@ fn read_versions(file: CheckedFile) -> List<StoredSchema> {
   }
 }
 
-pub fn KnownVersions.get(self, number: Int) -> StoredSchema? { @current.get(number) }
+pub fn KnownVersions.get(self, number: Int) -> StoredSchema? {
+  claim result == @current.get(number)  // and so the type's claim covers it
+
+  @current.get(number)
+}
 
 // Call this with each version that the registry sends.
 pub fn KnownVersions.add(edit self, sent: StoredSchema) {

@@ -55,6 +55,8 @@ Unusable is Shown {
 }
 
 fn configured_registry(limit: WindowLimit, folder: cli.File?) -> Registry {
+  claim before Sender.new(_, _, _, held) { (held is none) == (folder is none) }
+
   url = settings.url("REGISTRY_URL") else fail settings.invalid("REGISTRY_URL", "isn't set")
   (site, key) = (web.site(url), configured_key(url))
   Registry.new(Sender.new(site, key, limit, configured_state(folder, site)))
