@@ -99,7 +99,8 @@
   partway through it. So a kill loses at most those of the subject in hand.
 - The newest saved version that's still listed is fetched first. If its schema, type and references
   are unchanged, the other saved ones are used. Otherwise they're all fetched, and what's fetched
-  replaces them. Saved versions that are no longer listed are dropped, but a deleted subject's stay.
+  replaces them. Saved versions that are no longer listed are dropped. But a subject's all stay if
+  none of its versions is fetched, as when it has been deleted.
 - A run waits out the rest of any Retry-After, and of the wait after a 429 or a 503 with one. A line
   on standard error gives that wait, rounded up to a second. Waits after other errors aren't kept.
 - A run's first request comes at least one of its own periods after the last run's last one. If
@@ -110,4 +111,4 @@
 - Damaged versions are fetched again, with a line on standard error. A damaged `schema-crawl.state`
   is refused, since it may have held a pause.
 - If saving fails once the crawl has begun, the crawl stops, as it does for an outage.
-- The crawler's files are `schema-crawl.state` and `schema-crawl-*.versions`. It leaves others alone.
+- The crawler's files are `schema-crawl.state` and `schema-crawl-*.versions`. Others are left alone.
