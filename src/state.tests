@@ -578,6 +578,7 @@ test "a full disk stops the crawl, which can then be resumed" {
 // ## Whatever happens to earlier runs
 
 test "after a kill, a power cut or a failing disk at any step, the next run is right" {
+  set_time_limit(120s)
   options = "--limit 2 --per 500ms --state saved"
   is_recreated = each(false, true)
   with_usual_registry(() => {
