@@ -1,14 +1,16 @@
 # Notes
 
 ## Open questions
-- **Should a run that can't save a pause exit at once?** The next run wouldn't know of the pause,
-  and would break rule 12. So for now it prints its report, says that it's waiting, and keeps the
-  folder until the pause is over. Only then does it exit with 3.
+- **May a run with `--last` and `--state` fetch one version from before its pairs?** For now it does
+  if a subject's newest saved version is that old. No pair is checked with it, but it shows whether
+  the subject was created again. Without it, the run couldn't both save what it fetched and keep the
+  older versions, or it would break rule 11.
 
 ## Rules that must always hold
 1. A layout is backward and forward compatible with itself.
 2. A type change is accepted only along an allowed widening, and never in reverse.
 3. Each adjacent pair of versions is in the report exactly once, even when pages overlap or repeat.
+   With `--last N`, that goes for each of a subject's N newest pairs, and no older pair is in it.
 4. No request is sent during a pause that the registry asked for. A reply with a Retry-After is
    never followed by a request before the wait that the rules below give it.
 5. Requests never reach the registry faster than its limit.
@@ -61,6 +63,10 @@
   second. After the third empty list the subject is `NOT CHECKED`, and the crawl goes on.
 - A subject with one version has no pair, and its schema isn't fetched. It's only counted in the
   summary.
+- With `--last N`, the newest pairs are those with the highest version numbers. A version that turns
+  out to be deleted is replaced by the next older one, and an unreadable one isn't. No request is
+  spent on checking an older pair, but a reference is followed however old it is.
+- N can be at most 2^63 - 1. The summary gives it in plain digits, even if no pair was left out.
 
 ### Requests
 - `--limit` is required, since the registry doesn't tell its limit. Others who use the key aren't
@@ -101,6 +107,11 @@
   are unchanged, the other saved ones are used. Otherwise they're all fetched, and what's fetched
   replaces them. Saved versions that are no longer listed are dropped. But a subject's all stay if
   none of its versions is fetched, as when it has been deleted.
+- With `--last`, a newest saved version that's older than the run's pairs is fetched after them. Its
+  references aren't followed, and it doesn't make anything `UNDECIDED`.
+- A run with `--last` only drops saved versions that are still listed if one of them has come back
+  changed. If the newest is just gone or can't be fetched, and saving would lose any, it saves
+  nothing for that subject.
 - A run waits out the rest of any Retry-After, and of the wait after a 429 or a 503 with one. A line
   on standard error gives that wait, rounded up to a second. Waits after other errors aren't kept.
 - A run's first request comes at least one of its own periods after the last run's last one. If
@@ -111,4 +122,6 @@
 - Damaged versions are fetched again, with a line on standard error. A damaged `schema-crawl.state`
   is refused, since it may have held a pause.
 - If saving fails once the crawl has begun, the crawl stops, as it does for an outage.
+- A run that can't save a pause prints its report, says that it's waiting, and keeps the folder
+  until the pause is over. Only then does it exit with 3.
 - The crawler's files are `schema-crawl.state` and `schema-crawl-*.versions`. Others are left alone.
