@@ -4,7 +4,7 @@ part crawl_terms
 
 import io
 import system
-import ./history { History, Schema, Version }
+import ./history { History, PairCount, Schema, Version }
 import ./known_versions { KnownVersions }
 import ./listing { Listing }
 import ./registry { Registry, Unreadable }
@@ -12,10 +12,11 @@ import ./report { Entry, ExitCode, Report }
 import ./requests
 import ./stopped { Stopped }
 
-pub fn run(edit source: Registry) -> ExitCode {
+// With `max_pairs`, only that many of each subject's newest pairs are checked.
+pub fn run(edit source: Registry, max_pairs: PairCount?) -> ExitCode {
   // **Unless the crawl is stopped, each listed subject is in the report once,** or was deleted.
   claim if succeeds {
-    any Report.summary(findings) returned _ {
+    any Report.summary(findings, _) returned _ {
       result.code == report.code_for(findings.entries)
         and (is_accounted_for(findings.entries)
           or (check_all failed Stopped(_)
@@ -35,7 +36,7 @@ pub fn run(edit source: Registry) -> ExitCode {
 
   // **What's printed is all of the report and then its summary,** and nothing else.
   claim if succeeds {
-    any Report.summary(findings) returned ending { io.printed() == findings.text + ending.bytes }
+    any Report.summary(findings, _) returned ending { io.printed() == findings.text + ending.bytes }
   }
 
   // **Nothing is sent once the key has been refused.**
@@ -43,20 +44,20 @@ pub fn run(edit source: Registry) -> ExitCode {
 
   var findings = Report.new()
   {
-    check_all(edit source, edit findings)
+    check_all(edit source, edit findings, max_pairs)
     source.finish()
   } catch Stopped(e) {
     io.write_stdout(findings.add_gap(:rest_of_registry, e.reason))
   }
 
   prove io.printed() == findings.text
-  summary = findings.summary()
+  summary = findings.summary(max_pairs)
   io.write_stdout(summary)
   prove io.printed() == findings.text + summary.bytes
   findings.exit_code()
 }
 
-fn check_all(edit source: Registry, edit findings: Report) {
+fn check_all(edit source: Registry, edit findings: Report, max_pairs: PairCount?) {
   proved require findings.entries.is_empty()
   claim if succeeds { is_accounted_for(findings.entries) }
   claim if succeeds and not has_gap(findings.entries) { was_all_listed() }
@@ -84,7 +85,7 @@ fn check_all(edit source: Registry, edit findings: Report) {
     }
 
     spec earlier = findings.entries
-    check_subject(edit source, edit findings, subject) catch Unreadable(e) {
+    check_subject(edit source, edit findings, subject, max_pairs) catch Unreadable(e) {
       io.write_stdout(findings.add_gap(:subject(subject), e.reason))
     }
 
@@ -124,13 +125,18 @@ fn read_pages(edit source: Registry, edit list: Listing) {
   }
 }
 
-fn check_subject(edit source: Registry, edit findings: Report, subject: Str) {
+fn check_subject(
+  edit source: Registry,
+  edit findings: Report,
+  subject: Str,
+  max_pairs: PairCount?,
+) {
   // **The report gets the pairs of this subject's own versions,** unless it has been deleted.
   claim if succeeds {
     any Registry.version_numbers(_, asked) returned listed {
       asked == subject and match listed {
         none => findings.entries == old findings.entries
-        some(numbers) => any fetch_history(_, name, wanted, _) returned versions {
+        some(numbers) => any fetch_history(_, name, wanted, _, _) returned versions {
           name == subject
             and wanted == numbers
             and findings.entries == old findings.entries + [Entry.checked(subject, versions.pairs)]
@@ -153,9 +159,9 @@ fn check_subject(edit source: Registry, edit findings: Report, subject: Str) {
 
   numbers = source.version_numbers(subject) else return
   var known = source.known_versions(subject, numbers)
-  versions = fetch_history(edit source, subject, numbers, edit known) catch Stopped(cause) {
-    known.save() catch e { Log.line("{system.unquoted_line(e.reason)}") }
-    fail cause
+  versions = fetch_history(edit source, subject, numbers, max_pairs, edit known) catch Stopped(e) {
+    known.save() catch unsaved { Log.line("{system.unquoted_line(unsaved.reason)}") }
+    fail e
   }
 
   known.save()
@@ -166,6 +172,7 @@ fn fetch_history(
   edit source: Registry,
   subject: Str,
   listed: [Int],
+  max_pairs: PairCount?,
   edit known: KnownVersions,
 ) -> History {
   // **Each version that's listed is in the history,** unless it's the only one or has been deleted.
@@ -205,21 +212,25 @@ fn fetch_history(
   // A lone version is in no pair, so it isn't worth a request.
   if numbers.size <= 1 { return versions }
 
+  wanted_pairs = max_pairs else numbers.size - 1
+  first = max(numbers.size - 1 - wanted_pairs, 0)
+  recent = numbers[first..]
+
   // Its reply decides whether the other saved ones need a request.
   newest = known.newest_saved
-  newest_schema = if newest is some(number) {
+  newest_schema = if newest is some(number) and recent.has(number) {
     fetch_schema(edit source, subject, number, edit known)
   } else {
     none
   }
 
-  for i, number in numbers {
+  for i, number in recent {
     invariant not registry.is_locked_out()
     invariant if versions.latest is some(latest) {
-      every later in numbers[i..] { latest.number < later }
+      every later in recent[i..] { latest.number < later }
     }
 
-    invariant every done in numbers[..i] {
+    invariant every done in recent[..i] {
       versions.has(done) or Registry.layout(_, subject, done, _) returned none
     }
 

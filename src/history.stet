@@ -11,6 +11,7 @@ pub type Verdict =
   | undecided(reasons: List<Text>)
 
 pub data Pair { older: Int, newer: Int, verdict: Verdict }
+pub type PairCount = Int where it >= 1
 
 // Only the latest version's layout is kept, since a subject may have thousands.
 pub type History {

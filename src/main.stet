@@ -1,4 +1,4 @@
-// schema-crawl --limit N [--per DURATION] [--state DIR]
+// schema-crawl --limit N [--per DURATION] [--state DIR] [--last N]
 //
 // Reports which adjacent versions in a schema registry are incompatible.
 import cli
@@ -10,6 +10,7 @@ import system
 import web
 import ./checked_file
 import ./crawl
+import ./history { PairCount }
 import ./pacing { Turns }
 import ./registry { Registry }
 import ./report { ExitCode }
@@ -38,9 +39,10 @@ data Options {
   limit: RequestCount,  // the most requests that the registry allows in each period
   per: Period = 1s,  // the length of that period, such as 1s or 1m
   state: cli.File?,  // a folder in which runs keep what they learn, so that a crawl can be resumed
+  last: PairCount?,  // check only each subject's N newest pairs
 }
 
-Options is cli.Cli { state as "--state DIR" }
+Options is cli.Cli { state as "--state DIR", last as "--last N" }
 
 // These are the ranges that a WindowLimit can hold.
 type RequestCount = Int where 1 <= it <= 0x7fff_ffff
@@ -94,7 +96,7 @@ fn main() -> u8 {
       return io.report(ExitCode.bad_setting.code, "schema-crawl: {e}")
     }
 
-    code = (crawl.run(edit source).code) catch e {
+    code = (crawl.run(edit source, options.last).code) catch e {
       io.report(ExitCode.incomplete.code, "schema-crawl: the report was lost: {e}")
     }
 

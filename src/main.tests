@@ -26,6 +26,7 @@ shared type FakeRegistry {
   pager: Pager? = none,  // gives pages of the size that's asked for, in place of `page`
   odd_lists: List<FakeResponse> = [],  // the first replies to requests for a list of versions
   lists_asked: List<Size> = [],  // where those requests are in `arrivals`, whatever they got
+  versions_asked: List<Text> = [],  // the requests for single versions, such as "orders/2"
 }
 
 FakeRegistry is Peers {
@@ -58,6 +59,7 @@ FakeRegistry is Peers {
       }
       ["GET", "subjects", subject, "versions", digits] => {
         number = digits.to_int() else panic("a version is a number")
+        @versions_asked.push("{subject}/{number}")
         schema = @subjects[subject][number - 1]
         stored(number, schema, @references.get(schema) else "[]")
       }
@@ -564,6 +566,103 @@ test "a key that's refused for a reference stops the crawl too" {
     run = run_crawl()
     expect run.exit_code == 3 and run.stdout.starts_with("NOT CHECKED: the rest of the registry: ")
     expect since.outgoing_calls("GET").last() is some(call) and call.contains("/money/versions/1")
+  })
+}
+
+// ## Only the newest pairs
+
+fn orders_with_ids(ids: [Str]) -> List<Text> { ids.map(id => order_with_id(id)) }
+
+// The one break is between the two oldest versions of orders.
+fn with_old_break(scene: fn()) {
+  Peers.per_second = 1000
+  subjects: [(Text, List<Text>)] = [
+    ("orders", orders_with_ids([long, int, int, int])),
+    ("users", orders_with_ids([long, long])),
+  ]
+  with_registry(subjects, scene)
+}
+
+// Runs a crawl, whose requests for single versions have to be just these.
+fn run_last(count: Int, fetches: [Text]) -> CommandResult {
+  Peers.versions_asked = []
+  run = run_command("--limit 1000 --last {count}")
+  expect Peers.versions_asked.sorted() == fetches.sorted()
+  run
+}
+
+const newest_pairs_report = """
+  orders v3 -> v4: compatible
+  users v1 -> v2: compatible
+  2 subjects, 2 pairs: 2 compatible, 0 incompatible, 0 undecided. Limited by --last 1.\n
+  """
+
+test "an older pair isn't fetched, reported or counted, and doesn't decide the exit code" {
+  with_old_break(() => {
+    expect run_last(1, ["orders/3", "orders/4", "users/1", "users/2"])
+      == CommandResult { stdout: newest_pairs_report }
+  })
+}
+
+test "a subject with no more pairs than --last has all of them checked" {
+  count = each(3, 50, Int.max_value())
+  stdout = """
+    orders v1 -> v2: INCOMPATIBLE backward
+      backward: Order.id: written as long, but read as int
+    orders v2 -> v3: compatible
+    orders v3 -> v4: compatible
+    users v1 -> v2: compatible
+    2 subjects, 4 pairs: 3 compatible, 1 incompatible, 0 undecided. Limited by --last {count}.\n
+    """
+  with_old_break(() => {
+    expect run_last(count, ["orders/1", "orders/2", "orders/3", "orders/4", "users/1", "users/2"])
+      == CommandResult { exit_code: 1, stdout }
+  })
+}
+
+test "the newest versions are those with the highest numbers" {
+  Peers.odd_lists = [FakeResponse { body: "[10, 2, 9]" }]
+  with_old_break(() => {
+    Peers.subjects["orders"] = List.filled(9, order_with_id(long)) + [order_with_id(int)]
+    run = run_last(1, ["orders/9", "orders/10", "users/1", "users/2"])
+    expect run.exit_code == 1
+    expect run.stdout.lines().filter(line => line.starts_with("orders"))
+      == ["orders v9 -> v10: INCOMPATIBLE backward"]
+  })
+}
+
+test "an unreadable version only matters if it's in one of the newest pairs" {
+  with_old_break(() => {
+    body = `{"version": 2, "schema": "message Order {}", "schemaType": "PROTOBUF"}`
+    set_peer_behavior("registry", Behavior { path: "/subjects/orders/versions/2", body })
+    expect run_command("--limit 1000 --last 1") == CommandResult { stdout: newest_pairs_report }
+
+    stdout = """
+      orders v2 -> v3: UNDECIDED
+        v2: it's a PROTOBUF schema, and only Avro is read
+      orders v3 -> v4: compatible
+      users v1 -> v2: compatible
+      2 subjects, 3 pairs: 2 compatible, 0 incompatible, 1 undecided. Limited by --last 2. The check is INCOMPLETE.\n
+      """
+    expect run_command("--limit 1000 --last 2") == CommandResult { exit_code: 3, stdout }
+  })
+}
+
+test "a reference is followed to a version that's in none of the newest pairs" {
+  schema = record("Order", [field("id", `"Id"`)])
+  Peers.references[schema] = references_to([("ids", 1)])
+  with_old_break(() => {
+    Peers.subjects["ids"] = List.filled(3, record("Id", []))
+    Peers.subjects["users"] = [schema, schema]
+    fetches: [Text] = ["ids/1", "ids/2", "ids/3", "orders/3", "orders/4", "users/1", "users/2"]
+    expect run_last(1, fetches).exit_code == 0
+  })
+}
+
+test "nothing is sent unless --last is a whole number of 1 or more" {
+  with_old_break(() => {
+    run = run_command("--limit 1000 --last {each("0", "-1", "all", "1.5", "")}")
+    expect run.exit_code == 2 and run.stderr.contains("--last") and Peers.arrivals.is_empty()
   })
 }
 

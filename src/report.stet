@@ -1,6 +1,6 @@
 // Words the report, and counts what's in it.
 import printf
-import ./history { Pair, Verdict }
+import ./history { Pair, PairCount, Verdict }
 
 pub table ExitCode | code: u8 {
   compatible       | 0
@@ -105,12 +105,13 @@ pub fn Report.add_gap(edit self, gap: Gap, reason: Str) -> Text {
   text
 }
 
-pub fn Report.summary(self) -> Text {
+pub fn Report.summary(self, max_pairs: PairCount?) -> Text {
   subjects = @subjects.with_noun("subject", "subjects")
   pairs = (@compatible + @incompatible + @undecided).with_noun("pair", "pairs")
   counts = "{@compatible} compatible, {@incompatible} incompatible, {@undecided} undecided"
+  scope = if max_pairs is some(count) { " Limited by --last {count}." } else { "" }
   warning = if @exit_code() is :incomplete { " The check is INCOMPLETE." } else { "" }
-  line("{subjects}, {pairs}: {counts}.{warning}")
+  line("{subjects}, {pairs}: {counts}.{scope}{warning}")
 }
 
 pub fn Report.exit_code(self) -> ExitCode {

@@ -28,7 +28,7 @@ test "each pair has a line, with its reasons below it" {
     "orders v5 -> v6: UNDECIDED",
     "  v6: it's broken",
   ]
-  expect report.summary()
+  expect report.summary(none)
     == "1 subject, 5 pairs: 1 compatible, 3 incompatible, 1 undecided. The check is INCOMPLETE.\n"
 }
 
