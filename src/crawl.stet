@@ -213,7 +213,7 @@ fn fetch_history(
   if numbers.size <= 1 { return versions }
 
   wanted_pairs = max_pairs else numbers.size - 1
-  first = max(numbers.size - 1 - wanted_pairs, 0)
+  var first = max(numbers.size - 1 - wanted_pairs, 0)
   recent = numbers[first..]
 
   // Its reply decides whether the other saved ones need a request.
@@ -247,6 +247,13 @@ fn fetch_history(
 
     schema = fetched else continue
     versions.add(Version { number, schema })
+  }
+
+  // Older versions take the place of any that have been deleted.
+  while first > 0 and versions.pairs.size < wanted_pairs {
+    first -= 1
+    schema = fetch_schema(edit source, subject, numbers[first], edit known) else continue
+    versions.add_older(Version { number: numbers[first], schema })
   }
 
   prove every older in listed {

@@ -13,16 +13,17 @@ pub type Verdict =
 pub data Pair { older: Int, newer: Int, verdict: Verdict }
 pub type PairCount = Int where it >= 1
 
-// Only the latest version's layout is kept, since a subject may have thousands.
+// Only the layouts at each end are kept, since a subject may have thousands.
 pub type History {
   pub readonly pairs: List<Pair> = [],
+  pub readonly earliest: Version? = none,
   pub readonly latest: Version? = none,
   pub readonly versions: ProofOnly<List<Version>> = proof_only([]),  // all that were added
 }
   // **The pairs are those of each version with the next.**
   claim @pairs.size == max(@versions.size - 1, 0)
   claim every i in 0..@pairs.size { is_pair_of(@pairs[i], @versions[i], @versions[i + 1]) }
-  claim identical(@latest, @versions.last())
+  claim identical(@earliest, @versions.first()) and identical(@latest, @versions.last())
   claim every i in 0..@versions.size {
     every j in 0..i { @versions[j].number < @versions[i].number }
   }
@@ -51,16 +52,23 @@ pub fn History.add(edit self, take version: Version) {
     @pairs.is_empty()
   }
 
-  if @latest is some(latest) {
-    @pairs.push(Pair {
-      older: latest.number,
-      newer: version.number,
-      verdict: judge(latest, version),
-    })
-  }
-
+  if @latest is some(latest) { @pairs.push(pair_of(latest, version)) } else { @earliest = version }
   @versions = proof_only(@versions + [version])
   @latest = version
+}
+
+pub fn History.add_older(edit self, take version: Version) {
+  proved require if @earliest is some(earliest) { version.number < earliest.number }
+  claim identical(@versions, [version] + old @versions)
+
+  if @earliest is some(earliest) {
+    @pairs.insert(0, pair_of(version, earliest))
+  } else {
+    @latest = version
+  }
+
+  @versions = proof_only([version] + @versions)
+  @earliest = version
 }
 
 pub spec fn History.has(self, number: Int) -> Bool {
@@ -85,6 +93,10 @@ pub spec fn is_pair_of(pair: Pair, older: Version, newer: Version) -> Bool {
   pair.verdict is :decided(backward, forward)
     and backward.is_empty() == is_readable(reader: after, writer: before)
     and forward.is_empty() == is_readable(reader: before, writer: after)
+}
+
+fn pair_of(older: Version, newer: Version) -> Pair {
+  Pair { older: older.number, newer: newer.number, verdict: judge(older, newer) }
 }
 
 fn judge(older: Version, newer: Version) -> Verdict {

@@ -648,6 +648,15 @@ test "an unreadable version only matters if it's in one of the newest pairs" {
   })
 }
 
+test "the next older version takes the place of one that's been deleted" {
+  (deleted, pair) = each((4, "v2 -> v3"), (3, "v2 -> v4"))
+  with_old_break(() => {
+    Peers.subjects["orders"][deleted - 1] = ""
+    expect run_last(1, ["orders/2", "orders/3", "orders/4", "users/1", "users/2"])
+      == CommandResult { stdout: newest_pairs_report.replace("v3 -> v4", pair) }
+  })
+}
+
 test "a reference is followed to a version that's in none of the newest pairs" {
   schema = record("Order", [field("id", `"Id"`)])
   Peers.references[schema] = references_to([("ids", 1)])
@@ -696,6 +705,17 @@ fn expected_pairs(subject: Str, versions: [Stored]) -> List<Text> {
   })
 }
 
+fn expect_pairs(run: CommandResult, expected: [Text]) {
+  incompatible = expected.count(line => line.contains("INCOMPATIBLE"))
+  undecided = expected.count(line => line.contains("UNDECIDED"))
+  expect run.stdout.lines().filter(line => line.starts_with("s")).map(line => Text(line))
+    == expected
+  expect run.stdout.contains(
+    ": {expected.size - incompatible - undecided} compatible, {incompatible} incompatible, {undecided} undecided."
+  )
+  expect run.exit_code == if undecided > 0 { 3 } else if incompatible > 0 { 1 } else { 0 }
+}
+
 test "any small registry gets the model's pairs and exit code" (
   subjects: Subjects,
   throttled: [Arrival; 2],
@@ -706,16 +726,32 @@ test "any small registry gets the model's pairs and exit code" (
     expected.append(expected_pairs("s{i}", versions))
   }
 
-  incompatible = expected.count(line => line.contains("INCOMPATIBLE"))
-  undecided = expected.count(line => line.contains("UNDECIDED"))
   Peers.throttled = copy throttled[..]
-  with_registry(stored, () => {
-    run = run_crawl()
-    expect run.stdout.lines().filter(line => line.starts_with("s")).map(line => Text(line))
-      == expected
-    expect run.stdout.contains(
-      ": {expected.size - incompatible - undecided} compatible, {incompatible} incompatible, {undecided} undecided."
-    )
-    expect run.exit_code == if undecided > 0 { 3 } else if incompatible > 0 { 1 } else { 0 }
-  })
+  with_registry(stored, () => expect_pairs(run_crawl(), expected))
+}
+
+type Last = Int where 1 <= it <= 5
+
+// A version is needed unless enough newer ones exist to make all of the pairs.
+fn expected_fetches(subject: Str, versions: [Stored], last: Int) -> List<Text> {
+  if versions.size == 1 { return [] }
+  List
+    .filled_by(versions.size, i => i + 1)
+    .filter(number => versions[number..].count(newer => newer != :deleted) <= last)
+    .map(number => "{subject}/{number}")
+}
+
+test "with --last, any small registry gets the model's newest pairs, and no other requests" (
+  subjects: Subjects,
+  last: Last,
+) {
+  var stored = List<(Text, List<Text>)>(), expected = List<Text>(), fetches = List<Text>()
+  for i, versions in subjects {
+    stored.push(("s{i}", versions.map(version => Text(version.schema))))
+    expected.extend(expected_pairs("s{i}", versions).last_items(last))
+    fetches.append(expected_fetches("s{i}", versions, last))
+  }
+
+  Peers.per_second = 1000
+  with_registry(stored, () => expect_pairs(run_last(last, fetches), expected))
 }
