@@ -159,12 +159,13 @@ fn check_subject(
 
   numbers = source.version_numbers(subject) else return
   var known = source.known_versions(subject, numbers)
+  is_short_run = max_pairs is not none
   versions = fetch_history(edit source, subject, numbers, max_pairs, edit known) catch Stopped(e) {
-    known.save() catch unsaved { Log.line("{system.unquoted_line(unsaved.reason)}") }
+    known.save(is_short_run) catch unsaved { Log.line("{system.unquoted_line(unsaved.reason)}") }
     fail e
   }
 
-  known.save()
+  known.save(is_short_run)
   io.write_stdout(findings.add_subject(subject, versions.pairs))
 }
 
@@ -254,6 +255,12 @@ fn fetch_history(
     first -= 1
     schema = fetch_schema(edit source, subject, numbers[first], edit known) else continue
     versions.add_older(Version { number: numbers[first], schema })
+  }
+
+  // What's new can only be saved beside the older versions if those are still this subject's. No
+  // pair depends on the answer.
+  if newest is some(number) and number < numbers[first] {
+    _ = source.fetch_version(subject, number, edit known) catch Unreadable(_) { none }
   }
 
   prove every older in listed {

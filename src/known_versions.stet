@@ -70,7 +70,7 @@ pub fn KnownVersions.add(edit self, sent: StoredSchema) {
   if @file is none { return }
   @sent = proof_only(@sent + [sent])
   if @newest_saved == sent.version and @saved.get(sent.version) == sent {
-    @current = @saved
+    for number, stored in @saved { @current[number] = stored }
   } else {
     @current[sent.version] = sent
     @is_file_outdated = true
@@ -79,10 +79,22 @@ pub fn KnownVersions.add(edit self, sent: StoredSchema) {
 
 // What wasn't shown to be unchanged is dropped, or a newer version would later vouch for it. If
 // nothing was sent, there's no such version, and the file is as good as it was.
-pub fn KnownVersions.save(self) {
+//
+// A short run doesn't fetch again all that it would drop. So it leaves the file as it was, unless
+// the subject is seen to have changed.
+pub fn KnownVersions.save(self, is_short_run: Bool) {
   claim before CheckedFile.save<Saved>(_, kept) { kept.versions == @current.values() }
 
   file = @file else return
   if @current.is_empty() or not @is_file_outdated { return }
+  if is_short_run and @would_drop_any() and not @has_changed() { return }
   file.save(Saved { versions: @current.values() }) catch e { fail state.saving_failed(e) }
+}
+
+fn KnownVersions.would_drop_any(self) -> Bool {
+  @saved.any((number, _) => not @current.has(number))
+}
+
+fn KnownVersions.has_changed(self) -> Bool {
+  @current.any((number, stored) => @saved.get(number) is some(earlier) and earlier != stored)
 }

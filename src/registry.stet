@@ -80,18 +80,25 @@ pub fn Registry.layout(edit self, subject: Str, number: Int, edit known: KnownVe
       and sent == added
   }
 
-  stored = known.get(number) else {
-    sent = try @stored_schema(subject, number)
-    known.add(sent)
-    sent
-  }
-
+  stored = known.get(number) else try @fetch_version(subject, number, edit known)
   check_is_avro(stored)
   var seen = Set<VersionId>()
   imports = @imports_of(stored, edit seen)
   avro.parse(stored.schema, imports) catch e {
     fail Unreadable { reason: "invalid Avro: {e.reason}" }
   }
+}
+
+// Sends just the one request, and doesn't read the schema or follow its references.
+pub fn Registry.fetch_version(
+  edit self,
+  subject: Str,
+  number: Int,
+  edit known: KnownVersions,
+) -> StoredSchema? {
+  sent = try @stored_schema(subject, number)
+  known.add(sent)
+  sent
 }
 
 // **A failed request never passes for a deletion.**

@@ -329,9 +329,9 @@ const all_versions: List<Text> = ["orders/1", "orders/2", "orders/3", "users/1",
 const newest_versions: List<Text> = ["orders/3", "users/2"]
 
 // Runs a crawl, whose requests for single versions have to be just these.
-fn run_fetching(versions: [Text]) -> CommandResult {
+fn run_fetching(versions: [Text], options: Str = "") -> CommandResult {
   first = Peers.arrivals.size
-  run = run_crawl()
+  run = run_command("{usual_options} {options}")
   paths =
     Peers.arrivals[first..].map(arrival => arrival.path).filter(path => path.contains("/versions/"))
   expect paths.map(path => path.trim_prefix("subjects/").replace("/versions", "")).sorted()
@@ -572,6 +572,142 @@ test "a full disk stops the crawl, which can then be resumed" {
 
     set_disk_fault(:ok)
     expect run_fetching(all_versions) == usual_result
+  })
+}
+
+// ## Short runs between full ones
+
+// Runs the scene after a full run. The one break is between the two oldest versions of orders.
+fn after_full_run(scene: fn(CommandResult)) {
+  with_usual_registry(() => {
+    Peers.subjects["orders"] = numbered([order(long), order(int), order(int), order(int)])
+    full = run_crawl()
+    expect full.exit_code == 1 and pairs_in(full).size == 4
+    scene(full)
+  })
+}
+
+fn add_orders(numbers: [Int]) {
+  for number in numbers { Peers.subjects["orders"][number] = order(int) }
+}
+
+fn fetches_of_orders(numbers: [Int]) -> List<Text> {
+  numbers.map(number => "orders/{number}") + ["users/2"]
+}
+
+fn run_short(numbers: [Int]) -> CommandResult {
+  run_fetching(fetches_of_orders(numbers), "--last 1")
+}
+
+fn expect_fresh_report(numbers: [Int]) {
+  expect run_fetching(fetches_of_orders(numbers)) == crawl_without_state()
+}
+
+fn short_result(older: Int, newer: Int) -> CommandResult {
+  stdout = """
+    orders v{older} -> v{newer}: compatible
+    users v1 -> v2: compatible
+    2 subjects, 2 pairs: 2 compatible, 0 incompatible, 0 undecided. Limited by --last 1.\n
+    """
+  CommandResult { stdout }
+}
+
+test "a short run uses what a full one saved, and leaves it for the next" {
+  after_full_run(full => {
+    expect run_short([4]) == short_result(3, 4)
+    expect run_fetching(["orders/4", "users/2"]) == full
+  })
+}
+
+test "a short run saves a new version beside the older ones" {
+  after_full_run(_ => {
+    add_orders([5])
+    expect run_short([4, 5]) == short_result(4, 5)
+    run = run_fetching(["orders/5", "users/2"])
+    expect run.exit_code == 1 and pairs_in(run).size == 5
+  })
+}
+
+test "a full run uses what a short one saved" {
+  with_usual_registry(() => {
+    expect run_fetching(all_versions[1..], "--last 1").exit_code == 1
+    expect run_fetching(["orders/1", "orders/3", "users/2"]) == usual_result
+  })
+}
+
+test "saved versions that are all older than a short run's pairs are kept for one request" {
+  after_full_run(_ => {
+    add_orders([5, 6, 7])
+    expect run_short([4, 6, 7]) == short_result(6, 7)
+    expect run_short([7]) == short_result(6, 7)
+    expect_fresh_report([5, 7])
+  })
+}
+
+test "a short run doesn't follow the references of a version from before its pairs" {
+  after_full_run(_ => {
+    add_orders([5, 6])
+    Peers.subjects["orders"][4].references = reference(`"A"`, "users", 1)
+    expect run_short([4, 5, 6]) == short_result(5, 6)
+  })
+}
+
+test "a short run's versions don't vouch for those of a subject that's been created again" {
+  (count, short, full) = each((4, [3, 4][..], [1, 2, 4][..]), (6, [4, 5, 6][..], [1, 2, 3, 6][..]))
+  after_full_run(_ => {
+    Peers.subjects["orders"] = numbered(List.filled(count, order(long)))
+    Peers.subjects["orders"][1] = order(int)
+    expect run_short(short) == short_result(count - 1, count)
+    expect_fresh_report(full)
+  })
+}
+
+test "a short run keeps the older versions if the newest saved one can't be fetched" {
+  after_full_run(full => {
+    Peers.odd_replies["subjects/orders/versions/4"] = FakeResponse { status: 400 }
+    expect pairs_in(run_short([3, 4]))[0] == "orders v3 -> v4: UNDECIDED"
+    expect run_fetching(["orders/4", "users/2"]) == full
+  })
+}
+
+test "a short run keeps the older versions if the newest saved one is deleted as it runs" {
+  after_full_run(_ => {
+    Peers.odd_replies["subjects/orders/versions/4"] = gone
+    expect run_short([2, 3, 4]) == short_result(2, 3)
+    _ = Peers.subjects["orders"].swap_remove(4)
+    expect_fresh_report([3])
+  })
+}
+
+test "a saved version from before a short run's pairs can fail without changing its report" {
+  reply = each(gone, FakeResponse { status: 400 })
+  after_full_run(_ => {
+    add_orders([5, 6])
+    Peers.odd_replies["subjects/orders/versions/4"] = reply
+    expect run_short([4, 5, 6]) == short_result(5, 6)
+    expect_fresh_report([4, 5, 6])
+  })
+}
+
+test "the newest saved version is fetched once when it takes the place of a deleted one" {
+  after_full_run(_ => {
+    add_orders([5, 6])
+    Peers.odd_replies["subjects/orders/versions/5"] = gone
+    expect run_short([4, 5, 6]) == short_result(4, 6)
+    _ = Peers.subjects["orders"].swap_remove(5)
+    expect_fresh_report([6])
+  })
+}
+
+test "a short run that's stopped keeps the older versions" {
+  refused = each(6, 4)
+  after_full_run(_ => {
+    add_orders([5, 6])
+    Peers.odd_replies["subjects/orders/versions/{refused}"] = FakeResponse { status: 403 }
+    run = run_command("{usual_options} --last 1")
+    expect run.exit_code == 3
+    expect run.stdout.ends_with(" Limited by --last 1. The check is INCOMPLETE.\n")
+    expect_fresh_report([4, 5, 6])
   })
 }
 
