@@ -735,6 +735,18 @@ test "after a kill, a power cut or a failing disk at any step, the next run is r
   })
 }
 
+test "after a kill, a power cut or a failing disk in a short run, the older versions are kept" {
+  set_time_limit(120s)
+  after_full_run(_ => {
+    add_orders([5, 6])
+    _ = simulate(only: [:crash, :power_loss, :error], () => run_command("{usual_options} --last 1"))
+    Peers.arrivals = []
+    run = run_crawl()
+    expect [1, 2, 3].all(number => not has_arrived("subjects/orders/versions/{number}"))
+    expect run == crawl_without_state()
+  })
+}
+
 test "of runs that start together, each is refused or right, and all keep to one limit" {
   options = "--limit 2 --per 500ms --state saved"
   with_usual_registry(() => {
@@ -757,30 +769,57 @@ type Number = Int where 1 <= it <= 4
 
 // A run's `trouble` is with its request for one version.
 type Trouble = bad_request | refused_key | killed
-type Round { layouts: [Layout?; 4], trouble: (Number, Trouble)? }
+type Last = Int where 1 <= it <= 2
+type Round { layouts: [Layout?; 4], last: Last?, trouble: (Number, Trouble)? }
 type Rounds = List<Round> where 2 <= it.size <= 5
 
 // What the ticket says that a run fetches, and what it goes by, given what's been saved.
 data Plan { fetches: List<Int>, versions: Map<Int, Version> }
 
-fn plan(saved: Map<Int, Version>, listed: Map<Int, Version>, failing: Int?) -> Plan {
+fn plan(saved: Map<Int, Version>, listed: Map<Int, Version>, last: Int?, failing: [Int]) -> Plan {
   if listed.size == 1 { return Plan { fetches: [], versions: Map() } }
   newest = listed.keys().filter(number => saved.has(number)).max()
-  is_unchanged = newest is some(number) and failing != number and saved[number] == listed[number]
+  is_unchanged =
+    newest is some(number) and not failing.has(number) and saved[number] == listed[number]
   var result = Plan { fetches: [], versions: Map() }
   for number, version in listed {
     if is_unchanged and saved.has(number) and newest != number {
       result.versions[number] = saved[number]
-    } else {
+    } else if newest == number or is_in_pair(number, listed, last) {
       result.fetches.push(number)
-      if failing != number { result.versions[number] = version }
+      if not failing.has(number) { result.versions[number] = version }
     }
   }
 
   result
 }
 
-fn crawl_without_state() -> CommandResult { run_command("--limit 1000") }
+fn is_in_pair(number: Int, listed: Map<Int, Version>, last: Int?) -> Bool {
+  count = last else return true
+  listed.count((newer, _) => newer > number) <= count
+}
+
+// A short run throws away nothing that's still listed, unless it has seen a change.
+fn saved_after(
+  saved: Map<Int, Version>,
+  listed: Map<Int, Version>,
+  last: Int?,
+  versions: Map<Int, Version>,
+) -> Map<Int, Version> {
+  is_changed = saved.any((number, version) => versions.has(number) and versions[number] != version)
+  is_lost = listed.any((number, _) => saved.has(number) and not versions.has(number))
+  if versions.is_empty() or (last is not none and is_lost and not is_changed) {
+    saved
+  } else {
+    versions
+  }
+}
+
+fn option_for(last: Int?) -> Text {
+  if last is some(count) { "--last {count}" } else { "" }
+}
+
+fn crawl_without_state(options: Str = "") -> CommandResult { run_command("--limit 1000 {options}") }
 
 test "however the registry changes and earlier runs end, a run's report is a fresh one's" (
   rounds: Rounds,
@@ -799,15 +838,18 @@ test "however the registry changes and earlier runs end, a run's report is a fre
       Peers.odd_replies = Map()
       Peers.arrivals = []
       saved = if round.trouble is some((number, trouble)) {
-        troubled_run(saved, listed, number, trouble)
+        troubled_run(saved, listed, round.last, number, trouble)
       } else {
-        expected = plan(saved, listed, none)
-        run = run_fetching(expected.fetches.map(number => "orders/{number}"))
+        expected = plan(saved, listed, round.last, [])
+        run = run_fetching(
+          expected.fetches.map(number => "orders/{number}"),
+          option_for(round.last),
+        )
 
         // The one exception: an older version is replaced, and the newest saved one isn't.
         for number, version in expected.versions { Peers.subjects["orders"][number] = version }
-        expect run == crawl_without_state()
-        if expected.versions.is_empty() { saved } else { expected.versions }
+        expect run == crawl_without_state(option_for(round.last))
+        saved_after(saved, listed, round.last, expected.versions)
       }
     }
   })
@@ -817,24 +859,24 @@ test "however the registry changes and earlier runs end, a run's report is a fre
 fn troubled_run(
   saved: Map<Int, Version>,
   listed: Map<Int, Version>,
+  last: Int?,
   number: Int,
   trouble: Trouble,
 ) -> Map<Int, Version> {
   path = "subjects/orders/versions/{number}"
   status = if trouble is :bad_request { 400 } else { 403 }
   Peers.odd_replies[path] = FakeResponse { status, delay_ms: 2000 }
-  process = start_command(usual_options)
+  process = start_command("{usual_options} {option_for(last)}")
   wait_for(1m, () => has_arrived(path) or process.exit_code() is not none)
   if trouble is :killed and has_arrived(path) {
     kill(process)
     return saved
   }
 
-  expect process.wait_for_exit(1m) is some(code) and (code == 3 or not has_arrived(path))
-  var expected = plan(saved, listed, number)
-  expected.versions.retain((kept, _) => {
-    has_arrived("subjects/orders/versions/{kept}") or not expected.fetches.has(kept)
-  })
-
-  if expected.versions.is_empty() { saved } else { expected.versions }
+  is_incomplete =
+    has_arrived(path) and (trouble is :refused_key or is_in_pair(number, listed, last))
+  expect process.wait_for_exit(1m) is some(code) and (code == 3 or not is_incomplete)
+  failing = listed.keys()
+    .filter(other => other == number or not has_arrived("subjects/orders/versions/{other}"))
+  saved_after(saved, listed, last, plan(saved, listed, last, failing).versions)
 }
