@@ -39,6 +39,10 @@ pub fn run(edit source: Registry, max_pairs: PairCount?) -> ExitCode {
     any Report.summary(findings, _) returned ending { io.printed() == findings.text + ending.bytes }
   }
 
+  // **Each subject and the summary get this run's `max_pairs`.**
+  claim before fetch_history(_, _, _, count, _) { count == max_pairs }
+  claim before Report.summary(_, count) { count == max_pairs }
+
   // **Nothing is sent once the key has been refused.**
   claim before requests.Sender.get(_, _) { not registry.is_locked_out() }
 
@@ -157,6 +161,8 @@ fn check_subject(
     name == subject and last Registry.version_numbers returned listed and listed == wanted
   }
 
+  claim before KnownVersions.save(_, is_short) { is_short == (max_pairs is not none) }
+
   numbers = source.version_numbers(subject) else return
   var known = source.known_versions(subject, numbers)
   is_short_run = max_pairs is not none
@@ -176,12 +182,21 @@ fn fetch_history(
   max_pairs: PairCount?,
   edit known: KnownVersions,
 ) -> History {
-  // **Each version that's listed is in the history,** unless it's the only one or has been deleted.
+  // **There are no more pairs than were asked for,** and no older version's layout is read.
+  claim if succeeds and max_pairs is some(count) { result.pairs.size <= count }
+  claim if succeeds {
+    every number in listed {
+      if is_too_old(number, result, max_pairs) { Registry.layout(_, _, number, _) never called }
+    }
+  }
+
+  // **Each listed version is in the history,** unless it's the only one, deleted or too old.
   claim if succeeds {
     every number in listed {
       result.has(number)
         or listed.all(other => other == number)
         or Registry.layout(_, subject, number, _) returned none
+        or is_too_old(number, result, max_pairs)
     }
   }
 
@@ -192,7 +207,8 @@ fn fetch_history(
     }
   }
 
-  // **Two versions with none between them make exactly one pair,** unless one has been deleted.
+  // **Two versions with none between them make exactly one pair,** unless one is deleted or too
+  // old.
   claim if succeeds {
     every older in listed {
       every newer in listed {
@@ -200,6 +216,7 @@ fn fetch_history(
           result.pairs.count(pair => pair.older == older and pair.newer == newer) == 1
             or Registry.layout(_, subject, older, _) returned none
             or Registry.layout(_, subject, newer, _) returned none
+            or is_too_old(older, result, max_pairs)
         }
       }
     }
@@ -240,6 +257,11 @@ fn fetch_history(
       listed.has(version.number) and was_fetched(subject, version)
     }
 
+    invariant versions.versions.size <= i
+    invariant every version in versions.versions { numbers[first] <= version.number }
+    invariant every older in numbers[..first] { Registry.layout(_, _, older, _) never called }
+    invariant if versions.versions.size == i and i > 0 { versions.has(numbers[first]) }
+
     fetched = if number == newest {
       copy newest_schema
     } else {
@@ -252,6 +274,19 @@ fn fetch_history(
 
   // Older versions take the place of any that have been deleted.
   while first > 0 and versions.pairs.size < wanted_pairs {
+    invariant 0 <= first < numbers.size and versions.pairs.size <= wanted_pairs
+    invariant not registry.is_locked_out()
+    invariant every version in versions.versions { numbers[first] <= version.number }
+    invariant every older in numbers[..first] { Registry.layout(_, _, older, _) never called }
+    invariant if versions.pairs.size == wanted_pairs { versions.has(numbers[first]) }
+    invariant every done in numbers[first..] {
+      versions.has(done) or Registry.layout(_, subject, done, _) returned none
+    }
+
+    invariant every version in versions.versions {
+      listed.has(version.number) and was_fetched(subject, version)
+    }
+
     first -= 1
     schema = fetch_schema(edit source, subject, numbers[first], edit known) else continue
     versions.add_older(Version { number: numbers[first], schema })

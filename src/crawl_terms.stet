@@ -31,6 +31,13 @@ spec fn was_all_listed() -> Bool {
     and Registry.version_numbers never failed
 }
 
+// The history has all of the pairs that were asked for, and they're all newer than this version.
+spec fn is_too_old(number: Int, found: History, max_pairs: PairCount?) -> Bool {
+  max_pairs is some(count)
+    and found.pairs.size == count
+    and every version in found.versions { number < version.number }
+}
+
 spec fn was_fetched(subject: Str, version: Version) -> Bool {
   match version.schema {
     :layout(layout) => any Registry.layout(_, name, number, _) returned some(sent) {

@@ -85,6 +85,13 @@ pub fn KnownVersions.add(edit self, sent: StoredSchema) {
 pub fn KnownVersions.save(self, is_short_run: Bool) {
   claim before CheckedFile.save<Saved>(_, kept) { kept.versions == @current.values() }
 
+  // **A short run keeps each saved version that's still listed,** unless one has come back changed.
+  claim before CheckedFile.save<Saved>(_, kept) {
+    not is_short_run
+      or (every _, earlier in @saved { kept.versions.has(earlier) })
+      or any number, earlier in @saved { @current.get(number) is some(now) and now != earlier }
+  }
+
   file = @file else return
   if @current.is_empty() or not @is_file_outdated { return }
   if is_short_run and @would_drop_any() and not @has_changed() { return }

@@ -83,6 +83,11 @@ fn main() -> u8 {
   claim if crawl.run failed _ { result == 3 }
   claim crawl.run called or cli.read<Options> failed _ or configured_registry failed _
 
+  // **The crawl gets the `--last` that the command line gives.**
+  claim before crawl.run(_, max_pairs) {
+    any cli.read<Options>(_, _, _, _, _) returned given { max_pairs == given.last }
+  }
+
   // **A run that's refused its folder sends nothing,** and exits with 2.
   claim if state.open failed _ { result == 2 and crawl.run never called }
 

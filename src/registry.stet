@@ -73,12 +73,8 @@ pub fn Registry.layout(edit self, subject: Str, number: Int, edit known: KnownVe
   claim if succeeds { Sender.get never failed }
   claim if is_locked_out() { fails Stopped(_) }
 
-  // **Only what the registry sent for this very version becomes known.**
-  claim before KnownVersions.add(_, added) {
-    added.version == number
-      and last Registry.stored_schema(_, subject, number) returned sent
-      and sent == added
-  }
+  claim before Registry.fetch_version(_, name, asked, _) { name == subject and asked == number }
+  claim never uses KnownVersions.add except [Registry.fetch_version]
 
   stored = known.get(number) else try @fetch_version(subject, number, edit known)
   check_is_avro(stored)
@@ -96,6 +92,13 @@ pub fn Registry.fetch_version(
   number: Int,
   edit known: KnownVersions,
 ) -> StoredSchema? {
+  // **Only what the registry sent for this very version becomes known.**
+  claim before KnownVersions.add(_, added) {
+    added.version == number
+      and last Registry.stored_schema(_, subject, number) returned sent
+      and sent == added
+  }
+
   sent = try @stored_schema(subject, number)
   known.add(sent)
   sent
