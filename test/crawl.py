@@ -53,20 +53,21 @@ threading.Thread(target=server.serve_forever, daemon=True).start()
 SETTINGS = {**os.environ, "REGISTRY_URL": os.environ["URL"]}
 
 
-def command_for(limit, state):
-    return [os.environ["PROGRAM"], "--limit", str(limit)] + (["--state", state] if state else [])
+def command_for(limit, state, last=None):
+    command = [os.environ["PROGRAM"], "--limit", str(limit)]
+    return command + (["--state", state] if state else []) + (["--last", str(last)] if last else [])
 
 
-def run_program(subjects, limit, throttled=None, stdout=subprocess.PIPE, state=None):
+def run_program(subjects, limit, throttled=None, stdout=subprocess.PIPE, state=None, last=None):
     Registry.subjects, Registry.throttled, Registry.arrivals = subjects, throttled, []
-    command = command_for(limit, state)
+    command = command_for(limit, state, last)
     return subprocess.run(
         command, env=SETTINGS, stdout=stdout, stderr=subprocess.PIPE, text=True, timeout=300
     )
 
 
-def crawl(subjects, limit, throttled=None, state=None):
-    run = run_program(subjects, limit, throttled, state=state)
+def crawl(subjects, limit, throttled=None, state=None, last=None):
+    run = run_program(subjects, limit, throttled, state=state, last=last)
     assert run.returncode == 1, (run.returncode, run.stderr, run.stdout[-500:])
     return run.stdout.splitlines()
 
@@ -109,6 +110,25 @@ def test_many_subjects():
     for saved in (0, 2 * len(subjects)):
         assert crawl(subjects, limit=1_000_000, state="many")[:-1] == expected
         assert len(Registry.arrivals) == requests - saved
+
+
+def test_long_history():
+    count = 5000
+    subjects = {"long": ['"long"'] + ['"int"'] * (count - 1)}
+    full = crawl(subjects, limit=1_000_000, state="long")
+    listing = len(Registry.arrivals) - count
+
+    for state, fetches in ((None, 3), ("long", 1)):
+        run = run_program(subjects, limit=1_000_000, state=state, last=2)
+        assert run.returncode == 0 and run.stdout.splitlines() == full[-3:-1] + [
+            "1 subject, 2 pairs: 2 compatible, 0 incompatible, 0 undecided. Limited by --last 2."
+        ], run
+        assert len(Registry.arrivals) == listing + fetches
+
+    assert crawl(subjects, limit=1_000_000, state="long") == full
+    assert len(Registry.arrivals) == listing + 1
+    lines = crawl(subjects, limit=1_000_000, last=count)
+    assert lines == full[:-1] + [f"{full[-1]} Limited by --last {count}."], lines[-1]
 
 
 def test_kill_in_a_pause():
@@ -184,6 +204,7 @@ test_pacing("1, " * 50_000 + "2")
 test_kill_in_a_pause()
 test_lost_report()
 test_many_subjects()
+test_long_history()
 test_large_layouts()
 test_deep_default()
 test_deep_default_in_unions()
