@@ -111,7 +111,7 @@
   references aren't followed, and it doesn't make anything `UNDECIDED`.
 - A run with `--last` only drops saved versions that are still listed if one of them has come back
   changed. If the newest is just gone or can't be fetched, and saving would lose any, it saves
-  nothing for that subject.
+  nothing for that subject. Nor does it replace a file that it failed to read.
 - A run waits out the rest of any Retry-After, and of the wait after a 429 or a 503 with one. A line
   on standard error gives that wait, rounded up to a second. Waits after other errors aren't kept.
 - A run's first request comes at least one of its own periods after the last run's last one. If

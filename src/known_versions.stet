@@ -17,6 +17,7 @@ pub type KnownVersions {
   pub readonly newest_saved: Int?,          // the one to fetch first
   current: Map<Int, StoredSchema> = Map(),  // sent in this run, or shown to be unchanged
   is_file_outdated: Bool,
+  is_file_unread: Bool,  // Reading it failed, so it may hold anything.
   sent: ProofOnly<List<StoredSchema>> = proof_only([]),  // all that were added
 }
   // **A version is known only if it was sent in this run, or the newest saved one was, unchanged.**
@@ -36,27 +37,31 @@ pub fn load(take file: CheckedFile?, listed: [Int]) -> KnownVersions {
   claim result.sent.is_empty() and result.current.is_empty()
 
   numbers = Set.of(listed)
-  earlier = if file is some(source) { read_versions(source) } else { [] }
+  (earlier, is_file_unread) = if file is some(source) { read_versions(source) } else { ([], false) }
   var saved = Map.of(earlier, stored => (Int(stored.version), stored))
   saved.retain((number, _) => numbers.has(number))
   KnownVersions {
     file,
     newest_saved: saved.keys().max(),
     is_file_outdated: saved.size < earlier.size,
+    is_file_unread,
     saved,
   }
 }
 
-fn read_versions(file: CheckedFile) -> List<StoredSchema> {
-  contents = file.load<Saved>() catch _ { :damaged }
-  match contents {
-    :intact(saved) => saved.versions
-    :missing => []
-    :damaged => {
-      Log.line("{file.path.display()} is damaged or unreadable, so fetching its versions again")
-      []
-    }
+// Also returns whether reading the file failed.
+fn read_versions(file: CheckedFile) -> (List<StoredSchema>, Bool) {
+  contents = file.load<Saved>() catch _ {
+    log_unusable(file)
+    return ([], true)
   }
+
+  if contents is :damaged { log_unusable(file) }
+  (if contents is :intact(saved) { saved.versions } else { [] }, false)
+}
+
+fn log_unusable(file: CheckedFile) {
+  Log.line("{file.path.display()} is damaged or unreadable, so fetching its versions again")
 }
 
 pub fn KnownVersions.get(self, number: Int) -> StoredSchema? {
@@ -99,7 +104,7 @@ pub fn KnownVersions.save(self, is_short_run: Bool) {
 }
 
 fn KnownVersions.would_drop_any(self) -> Bool {
-  @saved.any((number, _) => not @current.has(number))
+  @is_file_unread or @saved.any((number, _) => not @current.has(number))
 }
 
 fn KnownVersions.has_changed(self) -> Bool {

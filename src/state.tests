@@ -699,6 +699,23 @@ test "the newest saved version is fetched once when it takes the place of a dele
   })
 }
 
+test "a short run leaves a file that it failed to read" {
+  after_full_run(full => {
+    run = simulate(replay: "error(Fs.read, 2, failed(other))", () => run_short([3, 4]))
+    expect run.stdout == short_result(3, 4).stdout and run.stderr.contains("damaged or unreadable")
+    expect run_fetching(["orders/4", "users/2"]) == full
+  })
+}
+
+test "a short run replaces a file that's damaged" {
+  after_full_run(_ => {
+    for name in versions_files() { write_file(name, "garbage") }
+    run = run_fetching(["orders/3", "orders/4", "users/1", "users/2"], "--last 1")
+    expect run.stdout == short_result(3, 4).stdout
+    expect run_short([4]) == short_result(3, 4)
+  })
+}
+
 test "a short run that's stopped keeps the older versions" {
   refused = each(6, 4)
   after_full_run(_ => {
