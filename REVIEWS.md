@@ -91,3 +91,87 @@ Each of these was seen. README.md or NOTES.md allows most of them, but they coul
   records gives a report of 4 MB for 300 of them, and 188 MB for 2,000.
 
 Not tried: a real registry, HTTPS, a clock that's set forward, and a network file system.
+
+## 2027-01-07, second review, at 1bd83be
+The code is the same as above, so that review's bugs still stand. This one looked where it didn't,
+again with the built program and a scripted registry on a real socket.
+
+### Bugs
+Both are minor, and neither lets a break pass.
+
+**1. If pages overlap and a batch of subjects is added during the listing, the listing can stick.**
+It takes a page's worth of new names that sort before the others.
+
+- **Input:** the registry has `s000` to `s199`, each with two equal versions. A page has up to 100
+  names, and begins one name before the offset that was asked for, or at the start. After the third
+  page, `a000` to `a199` are added. Nothing changes after that.
+- **Right answer:** `400 subjects` and exit code 0, which is what the same registry gets if its
+  pages don't overlap. Rule 7 in NOTES.md says that overlaps change neither the report nor the exit
+  code.
+- **What it did:** it asked for offset 0 again and again, got the right page each time, and gave up.
+  It checked 200 subjects, exited with 3, and printed:
+
+      NOT CHECKED: subjects that weren't listed: the registry's pages stopped advancing
+
+- Subjects that were there all along can go unchecked too. With `s000` to `s309`, an overlap of 50,
+  and `a000` to `a299` added after the second page, it checked 149. The smallest case with pages of
+  100 has two subjects, an overlap of one, and 100 added after the first page.
+
+**2. Over HTTPS, two requests can reach the registry together.**
+
+- **Input:** `--limit 600 --per 1m`, and a registry whose TLS handshake takes 150 ms.
+- **Right answer:** requests about 100 ms apart. NOTES.md says that they're evenly spaced, and some
+  registries refuse a burst even if it's within their limit.
+- **What it did:** the second request arrived 0.7 ms after the first, and the rest 101 ms apart.
+  With `--limit 2` and a handshake of 600 ms, that gap was 1 ms in place of 500. The count in each
+  period stayed within the limit.
+
+### For the owner to decide
+Each of these was seen. README.md or NOTES.md allows them, or says nothing about them.
+
+**A break can pass with exit code 0:**
+- Two repeated pages can hide subjects if the registry sends fewer than 100 names a page. One of 110
+  subjects sent 50 names from each offset, and the two before them. Its third and fifth replies were
+  copies of the first. The run gave `99 subjects` and exit code 0, and missed a break in the 106th.
+  README.md allows that, as a page that "stops short", but rule 7 in NOTES.md rules it out.
+- A reference is always fetched by its bare subject. So when `:.eu:orders` moves from `money` v1 to
+  v2, it's judged by `money`, and a break in `:.eu:money` isn't seen in that pair. From memory,
+  Confluent looks in the subject's own context. That wasn't checked against a real registry.
+- A subject that's still listed, but whose versions get a 404 with the code 40401, is left out with
+  no line on either output. A gateway that mangles the `/` in `team/orders` could do that every run.
+- A subject's list of versions is never paged. If the registry sends only the first 100 of 101,
+  `--last 1` checks v99 -> v100 and passes.
+
+**A request can go too soon:**
+- A clock that's set forward between runs cuts a saved pause, as README.md says. With the saved time
+  moved back ten minutes to stand for that, a pause of 20 seconds lasted one.
+
+**A crawl can be held up for days, or for good:**
+- A shared reference that always gets a 500 costs 127 seconds for every version that uses it. Three
+  versions took 381 seconds, so 1,000 would take 35 hours.
+- A Retry-After that holds a Unix time is read as seconds, and pauses for some 30 years. With
+  `--state`, later runs wait too. README.md only tells how to clear a damaged `schema-crawl.state`.
+
+**Exit code 3 can block every release:**
+- A registry that rounds `offset` down to a multiple of 100 has only its first 100 subjects checked.
+- A subject named like a relative path, such as `./common.avsc`, is always `NOT CHECKED`.
+- An HTTPS registry that sends no length, and closes without ending TLS, has every reply taken as
+  cut off.
+
+### What else was tried, with no bug found
+- **HTTPS:** a trusted and an untrusted certificate, and handshakes that were closed, reset, refused
+  or stalled.
+- **Requests:** a Retry-After with a body that stalled, was badly chunked or had no length, idle
+  connections closed at each turn, a process that was stopped and continued, and the rate over runs
+  of up to a minute. That stayed within the limit, and at 93% of it or more.
+- **Paging:** some 65,000 crawls, with subjects added or deleted in batches, pages of 2 to 100 names
+  or with no limit, and overlaps of up to 99. On an unchanging registry with pages of 100, no mix of
+  overlaps and up to three repeated or empty pages changed the counts or the exit code.
+- **`--state`:** odd and relative paths, other people's files in the folder, a limit on file size,
+  few file descriptors, closed standard streams, and a saved time in the future.
+- **Avro and size:** defaults at the edges of int and long, aliases that swap fields, 100,000
+  defaults, aliases or symbols, nesting on both sides of the limit, and `--last` on 500,000
+  versions. Each took under a second.
+
+Not tried: a real registry, a clock that changes during a run, a network file system, and a folder
+that belongs to another user.
