@@ -149,13 +149,6 @@ test "an unusable default breaks the direction whose reader has the field" {
   })
 }
 
-test "an empty registry is clean" {
-  with_registry([], () => {
-    stdout = "0 subjects, 0 pairs: 0 compatible, 0 incompatible, 0 undecided.\n"
-    expect run_crawl() == CommandResult { stdout }
-  })
-}
-
 test "each pair is reported once, wherever a page repeats or a pause falls" {
   names: [Text] = ["a", "b", "c", "d", "e"]
   expected = names.map(name => "{name} v1 -> v2: compatible")
@@ -264,8 +257,19 @@ test "repeated pages don't end the list" {
 }
 
 test "empty pages don't end the list" { expect_whole_report(150, [:right, :empty, :empty]) }
-test "an empty first page isn't an empty registry" { expect_whole_report(150, [:empty]) }
 test "a short page doesn't end the list" { expect_whole_report(250, [:right, :cut(40)]) }
+
+test "one or two empty pages at the start aren't an empty registry" {
+  expect_whole_report(150, List.filled(each(1, 2), Reply.empty))
+}
+
+test "a crawl that lists no subject is incomplete" {
+  report: [Text] = [
+    "NOT CHECKED: subjects that weren't listed: the registry lists no subjects",
+    "0 subjects, 0 pairs: 0 compatible, 0 incompatible, 0 undecided. The check is INCOMPLETE.",
+  ]
+  expect_crawl(each(0, 150), [:empty, :empty, :empty], 3, report)
+}
 
 test "a copy of a later page isn't taken for the first" {
   expect_whole_report(300, [:right, :repeat, :right, :repeat, :repeat, :repeat])
