@@ -27,6 +27,9 @@ pub fn run(edit source: Registry, max_pairs: PairCount?) -> ExitCode {
   // **It exits with 3 if the list has no end, or a page or a list of versions can't be read.**
   claim if succeeds and result.code != 3 { was_all_listed() }
 
+  // **It exits with 3 if it has listed no subject,** whatever the reason.
+  claim if succeeds and result.code != 3 { was_any_listed() }
+
   // **A subject only counts as checked once some of its versions have been seen.**
   claim before Report.add_subject(_, subject, _) {
     any Registry.version_numbers(_, asked) returned some(numbers) {

@@ -31,6 +31,10 @@ spec fn was_all_listed() -> Bool {
     and Registry.version_numbers never failed
 }
 
+spec fn was_any_listed() -> Bool {
+  any Listing.subjects(_) returned subjects { not subjects.is_empty() }
+}
+
 // The history has all of the pairs that were asked for, and they're all newer than this version.
 spec fn is_too_old(number: Int, found: History, max_pairs: PairCount?) -> Bool {
   max_pairs is some(count)

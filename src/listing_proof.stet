@@ -13,9 +13,9 @@ pub fn list_steady_registry(all: [Text], page_size: Size, replies: [SteadyReply]
     every j in 0..i { all[j] != all[i] }
   }
 
-  // **A complete list misses no subject,** unless it has none at all.
+  // **A complete list misses no subject.**
   claim if result is some(names) {
-    names.is_empty() or every name in all { names.has(name) }
+    every name in all { names.has(name) }
   }
 
   // **It makes none up.**
