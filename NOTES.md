@@ -14,10 +14,10 @@
 4. No request is sent during a pause that the registry asked for. A reply with a Retry-After is
    never followed by a request before the wait that the rules below give it.
 5. Requests never reach the registry faster than its limit.
-6. A crawl that couldn't check something, or may have missed subjects, says so, and never passes
-   for a clean one.
+6. A crawl that couldn't check something, listed no subject, or may have missed some, says so, and
+   never exits with 0.
 7. A few repeated or empty pages, or pages that overlap by varying amounts, change neither the
-   report nor the exit code.
+   report nor the exit code. That holds within the limits that README.md gives for the list's end.
 8. The crawler never asks for pages without end, unless new names keep coming.
 9. A listed subject whose versions were never seen is `NOT CHECKED`, unless the registry said that
    it was deleted.

@@ -67,7 +67,7 @@ pub fn run(edit source: Registry, max_pairs: PairCount?) -> ExitCode {
 fn check_all(edit source: Registry, edit findings: Report, max_pairs: PairCount?) {
   proved require findings.entries.is_empty()
   claim if succeeds { is_accounted_for(findings.entries) }
-  claim if succeeds and not has_gap(findings.entries) { was_all_listed() }
+  claim if succeeds and not has_gap(findings.entries) { was_all_listed() and was_any_listed() }
   claim if succeeds or fails Stopped(_) { has_printed(old findings, findings) }
   claim never uses Report.add_subject except [check_subject]
   claim before Listing.subjects(list) {
@@ -85,7 +85,7 @@ fn check_all(edit source: Registry, edit findings: Report, max_pairs: PairCount?
   for at, subject in subjects {
     invariant not registry.is_locked_out()
     invariant has_printed(old findings, findings)
-    invariant has_gap(findings.entries) or was_all_listed()
+    invariant has_gap(findings.entries) or (was_all_listed() and not subjects.is_empty())
     invariant every done in subjects[..at] { is_reported_once(findings.entries, done) }
     invariant every entry in findings.entries {
       if subject_of(entry) is some(name) { subjects[..at].has(name) }
@@ -121,12 +121,15 @@ fn read_pages(edit source: Registry, edit list: Listing) {
     Listing.add_page.calls.size == Registry.subjects_from.calls.size
   }
 
-  claim before Registry.subjects_from(_, _) { not Listing.add_page returned :stuck }
+  claim before Registry.subjects_from(_, _) {
+    every Listing.add_page returned progress { progress is :more }
+  }
 
   loop {
     match list.add_page(source.subjects_from(list.offset)) {
       :more => {}
       :complete => return
+      :no_subjects => fail Unreadable { reason: "the registry lists no subjects" }
       :stuck => fail Unreadable { reason: "the registry's pages stopped advancing" }
     }
   }

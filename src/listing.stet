@@ -11,12 +11,12 @@ part listing_proof
 
 // Each of these is as high as it can be while a registry that's right costs two extra requests.
 const ends_needed = 2
-const empty_pages_needed = 3  // from a registry that has listed no name at all
+const max_empty_pages = 3  // from a registry that has listed no name at all
 
 // A registry that ignores the offset would otherwise be asked forever.
 const max_idle_pages = 30
 
-pub type Progress = more | complete | stuck
+pub type Progress = more | complete | no_subjects | stuck
 
 pub type Listing {
   page_size: Size,  // how many names each request asks for
@@ -39,6 +39,9 @@ pub fn Listing.add_page(edit self, page: [Text]) -> Progress {
     @names.size > old @names.size or old @idle_pages < @idle_pages < max_idle_pages
   }
 
+  // **A list with no subject is never complete,** since empty pages can hide any registry.
+  claim if result is :complete { not @names.is_empty() }
+
   known = @names.size
   @longest_page = max(@longest_page, page.size)
   match page.first() {
@@ -53,12 +56,12 @@ pub fn Listing.add_page(edit self, page: [Text]) -> Progress {
 
   @previous = page
   @idle_pages = if @names.size > known { 0 } else { @idle_pages + 1 }
-  if @is_whole() { return :complete }
-  if @idle_pages < max_idle_pages { :more } else { :stuck }
-}
+  if @names.is_empty() {
+    return if @idle_pages < max_empty_pages { :more } else { :no_subjects }
+  }
 
-fn Listing.is_whole(self) -> Bool {
-  if @names.is_empty() { @idle_pages >= empty_pages_needed } else { @ends_shown >= ends_needed }
+  if @ends_shown >= ends_needed { return :complete }
+  if @idle_pages < max_idle_pages { :more } else { :stuck }
 }
 
 fn Listing.leaves_no_gap(self, page: [Text]) -> Bool {

@@ -23,12 +23,16 @@ fn begins_like_empty_registry(script: [Reply]) -> Bool {
   script is [:empty, :empty | :repeat, :empty | :repeat, ..]
 }
 
+fn right_ending(all: [Text]) -> Progress {
+  if all.is_empty() { :no_subjects } else { :complete }
+}
+
 test "a steady registry is listed, whatever its page size and overlap" {
   all = names(each(0..14))
   overlap = each(0..3)
   size = overlap + each(2..6)
   listed = list(offset => page_at(all, max(offset - overlap, 0), size))
-  expect listed.progress == :complete and listed.subjects == all
+  expect listed.progress == right_ending(all) and listed.subjects == all
 }
 
 test "listing takes few requests beyond one for each page" {
@@ -47,7 +51,7 @@ test "a registry whose pages are right costs at most four requests with no new n
 
   all = names(count)
   expect list_by_script(all, size, [])
-    == Listed { progress: :complete, subjects: all, pages: expected }
+    == Listed { progress: right_ending(all), subjects: all, pages: expected }
 }
 
 test "a registry that ignores the offset is stuck, and not complete" {
@@ -63,15 +67,22 @@ test "pages of one name aren't taken for the end" {
 // How many subjects there are, and the most that a page holds.
 const shapes = [(1, 100), (2, 100), (100, 100), (150, 100), (300, 100), (7, 2), (4, 3), (20, 4)]
 
+fn expect_listed(all: [Text], size: Int, script: [Reply]) {
+  listed = list_by_script(all, size, script)
+  if begins_like_empty_registry(script) {
+    expect listed.progress == :no_subjects
+  } else {
+    expect listed.progress == :complete and listed.subjects == all
+  }
+}
+
 test "no mix of repeated and empty pages in six requests changes the list" {
   (count, size) = shapes[each(0..shapes.size)]
   all = names(count)
   replies: [Reply] = [:right, :repeat, :empty]
   for mix in 0..3.pow(6) {
     script = List.filled_by(6, i => replies[mix / 3.pow(i) % 3])
-    if begins_like_empty_registry(script) { continue }
-    listed = list_by_script(all, size, script)
-    expect listed.progress == :complete and listed.subjects == all
+    expect_listed(all, size, script)
   }
 }
 
@@ -83,9 +94,7 @@ test "no three repeated, empty or short pages change the list" {
       for first in 0..second {
         var script = List.filled(7, Reply.right)
         for i, at in [first, second, third] { script[at] = faults[i] }
-        if begins_like_empty_registry(script) { continue }
-        listed = list_by_script(all, 100, script)
-        expect listed.progress == :complete and listed.subjects == all
+        expect_listed(all, 100, script)
       }
     }
   }

@@ -171,15 +171,15 @@ test "what's deleted during the crawl is left out, and its neighbours become a p
 }
 
 test "the key is sent as a bearer token or a password, and is never shown" {
-  with_registry([], () => {
+  with_registry([("lone", [int])], () => {
     since = checkpoint()
     expect run_crawl().exit_code == 0
     wait(1s)  // Without --state, a run doesn't know of the requests of the one before it.
     expect run_command("REGISTRY_USER=ann --limit 3").exit_code == 0
     calls = since.outgoing_calls("GET /subjects")
-    expect calls.size == 6
-    expect calls[..3].all(call => call.contains("Bearer placeholder-key"))
-    expect calls[3..].all(call => call.contains("Basic YW5uOnBsYWNlaG9sZGVyLWtleQ=="))
+    expect calls.size == 14
+    expect calls[..7].all(call => call.contains("Bearer placeholder-key"))
+    expect calls[7..].all(call => call.contains("Basic YW5uOnBsYWNlaG9sZGVyLWtleQ=="))
     expect not since.was_logged("placeholder-key")
   })
 }
@@ -192,6 +192,7 @@ test "nothing is sent without a valid limit and address" {
 }
 
 test "a key is optional, and an address isn't" {
+  Peers.subjects["lone"] = [int]
   scenarios.run(main, autostart: false, () => {
     expect run_crawl().exit_code == 2 and Peers.arrivals.is_empty()
     since = checkpoint()
@@ -717,7 +718,8 @@ fn expect_pairs(run: CommandResult, expected: [Text]) {
   expect run.stdout.contains(
     ": {expected.size - incompatible - undecided} compatible, {incompatible} incompatible, {undecided} undecided."
   )
-  expect run.exit_code == if undecided > 0 { 3 } else if incompatible > 0 { 1 } else { 0 }
+  is_incomplete = undecided > 0 or Peers.subjects.is_empty()
+  expect run.exit_code == if is_incomplete { 3 } else if incompatible > 0 { 1 } else { 0 }
 }
 
 test "any small registry gets the model's pairs and exit code" (
