@@ -22,12 +22,20 @@ shared type FakeRegistry {
   subjects: Map<Text, Map<Int, Version>> = Map(),
   odd_replies: Map<Text, FakeResponse> = Map(),
   arrivals: List<Arrival> = [],
+  orders_lifetime: Int? = none,  // how many requests about orders are answered before it's deleted
 }
 
 FakeRegistry is Peers {
   fn respond(edit self, request: PeerRequest) -> FakeResponse {
     path = request.route[1..].join("/")
     @arrivals.push(Arrival { path, at: request.at })
+    if path.starts_with("subjects/orders/") and edit @orders_lifetime is some(left) {
+      left -= 1
+      if left < 0 {
+        return FakeResponse { status: 404, body: `{"error_code": 40401}` }
+      }
+    }
+
     @odd_replies.swap_remove(path) else right_reply(@subjects, request)
   }
 }
@@ -725,6 +733,73 @@ test "a short run that's stopped keeps the older versions" {
     expect run.exit_code == 3
     expect run.stdout.ends_with(" Limited by --last 1. The check is INCOMPLETE.\n")
     expect_fresh_report([4, 5, 6])
+  })
+}
+
+// ## A subject that's deleted while it's being checked
+
+fn only_users(last: Int?) -> CommandResult {
+  scope = if last is some(count) { " Limited by --last {count}." } else { "" }
+  stdout = """
+    users v1 -> v2: compatible
+    1 subject, 1 pair: 1 compatible, 0 incompatible, 0 undecided.{scope}\n
+    """
+  CommandResult { stdout }
+}
+
+fn count_fetches_of_orders() -> Int {
+  Peers.arrivals.count(arrival => arrival.path.starts_with("subjects/orders/versions/"))
+}
+
+test "a deleted subject's saved break doesn't fail a short run" {
+  with_usual_registry(() => {
+    Peers.subjects["orders"] = numbered([order(long), order(int)])
+    expect run_crawl().exit_code == 1
+    add_orders([3])
+    Peers.orders_lifetime = 2
+    expect run_command("{usual_options} --last 1") == only_users(1)
+  })
+}
+
+test "a deleted subject's other versions aren't asked for" {
+  with_usual_registry(() => {
+    Peers.subjects["orders"] = numbered(List.filled(200, order(long)))
+    Peers.orders_lifetime = 1
+    expect crawl_without_state("--last 1") == only_users(1) and count_fetches_of_orders() == 1
+  })
+}
+
+test "a subject whose versions have all been deleted isn't counted" {
+  last: Int? = each(some(1), none)
+  with_usual_registry(() => {
+    Peers.subjects["orders"] = numbered(List.filled(200, order(long)))
+    for number in 1..=200 {
+      Peers.odd_replies["subjects/orders/versions/{number}"] = gone
+    }
+
+    expect crawl_without_state(option_for(last)) == only_users(last)
+  })
+}
+
+test "a deleted subject's pairs that were already judged aren't reported" {
+  with_usual_registry(() => {
+    Peers.subjects["orders"] = numbered([order(long), order(int), order(int), order(int)])
+    Peers.orders_lifetime = 3
+    expect crawl_without_state() == only_users(none)
+  })
+}
+
+test "a reference to a deleted subject leaves the pair that needs it undecided" {
+  with_usual_registry(() => {
+    Peers.subjects["users"][2].references = reference(`"Order"`, "orders", 1)
+    Peers.orders_lifetime = 0
+    run = crawl_without_state()
+    expect run.exit_code == 3
+    expect run.stdout.lines() == [
+      "users v1 -> v2: UNDECIDED",
+      "  v2: its reference orders v1: it doesn't exist",
+      "1 subject, 1 pair: 0 compatible, 0 incompatible, 1 undecided. The check is INCOMPLETE.",
+    ]
   })
 }
 
