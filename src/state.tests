@@ -972,3 +972,37 @@ fn troubled_run(
     .filter(other => other == number or not has_arrived("subjects/orders/versions/{other}"))
   saved_after(saved, listed, last, plan(saved, listed, last, failing).versions)
 }
+
+// ## A deletion at any moment
+
+type Lifetime = Int where 0 <= it <= 6
+
+// A version may refer to the subject's first, which is one more way to hear of the deletion.
+type Draft { layout: Layout, refers_to_first: Bool }
+
+fn Draft.version(self) -> Version {
+  references = if @refers_to_first { reference(`"A"`, "orders", 1) } else { "[]" }
+  Version { schema: @layout.schema, references }
+}
+
+test "once a subject is said to be deleted, it's neither asked about nor reported" (
+  drafts: [Draft; 4],
+  saved: Number?,
+  last: Last?,
+  lifetime: Lifetime,
+) {
+  versions = drafts.map(draft => draft.version())
+  with_usual_registry(() => {
+    if saved is some(count) {
+      Peers.subjects["orders"] = numbered(versions[..count])
+      _ = run_crawl()
+    }
+
+    Peers.subjects["orders"] = numbered(versions)
+    undisturbed = crawl_without_state(option_for(last))
+    Peers.orders_lifetime = lifetime
+    run = run_command("{usual_options} {option_for(last)}")
+    left = Peers.orders_lifetime else panic("it was just set")
+    expect left >= -1 and run == if left == -1 { only_users(last) } else { undisturbed }
+  })
+}
