@@ -1,10 +1,9 @@
 # Notes
 
 ## Open questions
-- **May a run with `--last` and `--state` fetch one version from before its pairs?** For now it does
-  if a subject's newest saved version is that old. No pair is checked with it, but it shows whether
-  the subject was created again. Without it, the run couldn't both save what it fetched and keep the
-  older versions, or it would break rule 11.
+- **Should a crawl pass if every subject that it listed is then said to be deleted?** For now it
+  prints `0 subjects` and exits with 0, since it did list some, and a deleted subject mustn't count
+  toward the exit code. But a gateway that answers 40401 for every subject would look the same.
 
 ## Rules that must always hold
 1. A layout is backward and forward compatible with itself.
@@ -28,6 +27,8 @@
 12. Runs that share a folder keep to the registry's pauses and its limit as if they were one run.
 13. Saved data that's been damaged is never used, and the key is never saved.
 14. A run that's refused its folder sends nothing, and leaves what's saved as it was.
+15. A subject that the registry said was deleted while it was being checked isn't in the report, its
+    counts or the exit code.
 
 ## Other rules
 ### Compatibility
@@ -57,6 +58,9 @@
 - Subjects are sorted by name. Control characters in names are replaced.
 - Versions are adjacent if no other exists between them, so v1 pairs with v3 once v2 is deleted.
   A subject or a version that's deleted during the crawl is left out.
+- A subject is deleted once one of its own versions gets a 404 with the error code 40401, even as a
+  reference of its own, and nothing more is asked about it. It's also deleted if every listed
+  version gets 40402. Any other missing reference makes its pairs `UNDECIDED`.
 - A version that can't be fetched, or isn't valid Avro, makes both of its pairs `UNDECIDED`. That
   includes Protobuf and JSON Schema, and JSON nested more than 10,000 levels deep.
 - A listed subject has at least one version, so an empty list of them is asked for again after a
@@ -108,7 +112,8 @@
   replaces them. Saved versions that are no longer listed are dropped. But a subject's all stay if
   none of its versions is fetched, as when it has been deleted.
 - With `--last`, a newest saved version that's older than the run's pairs is fetched after them. Its
-  references aren't followed, and it doesn't make anything `UNDECIDED`.
+  references aren't followed, and it doesn't make anything `UNDECIDED`. But a 403 for it stops the
+  crawl, and a 40401 leaves the subject out.
 - A run with `--last` only drops saved versions that are still listed if one of them has come back
   changed. If the newest is just gone or can't be fetched, and saving would lose any, it saves
   nothing for that subject. Nor does it replace a file that it failed to read.

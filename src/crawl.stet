@@ -7,7 +7,7 @@ import system
 import ./history { History, PairCount, Schema, Version }
 import ./known_versions { KnownVersions }
 import ./listing { Listing }
-import ./registry { Registry, Unreadable }
+import ./registry { Registry, SubjectDeleted, Unreadable }
 import ./report { Entry, ExitCode, Report }
 import ./requests
 import ./stopped { Stopped }
@@ -143,16 +143,18 @@ fn check_subject(
 ) {
   // **The report gets the pairs of this subject's own versions,** unless it has been deleted.
   claim if succeeds {
-    any Registry.version_numbers(_, asked) returned listed {
-      asked == subject and match listed {
-        none => findings.entries == old findings.entries
-        some(numbers) => any fetch_history(_, name, wanted, _, _) returned versions {
-          name == subject
-            and wanted == numbers
-            and findings.entries == old findings.entries + [Entry.checked(subject, versions.pairs)]
-        }
+    (is_deleted(subject) and findings.entries == old findings.entries)
+      or any fetch_history(_, name, wanted, _, _) returned versions {
+        name == subject
+          and last Registry.version_numbers(_, subject) returned listed
+          and listed == wanted
+          and findings.entries == old findings.entries + [Entry.checked(subject, versions.pairs)]
       }
-    }
+  }
+
+  // **A subject that the registry said was deleted is left out,** and isn't named as unchecked.
+  claim if Registry.version_numbers returned none or registry.was_said_deleted(subject) {
+    findings.entries == old findings.entries and not fails Unreadable(_)
   }
 
   claim if fails Unreadable(_) or fails Stopped(_) { findings.entries == old findings.entries }
@@ -172,9 +174,17 @@ fn check_subject(
   numbers = source.version_numbers(subject) else return
   var known = source.known_versions(subject, numbers)
   is_short_run = max_pairs is not none
-  versions = fetch_history(edit source, subject, numbers, max_pairs, edit known) catch Stopped(e) {
-    known.save(is_short_run) catch unsaved { Log.line("{system.unquoted_line(unsaved.reason)}") }
-    fail e
+  versions = fetch_history(edit source, subject, numbers, max_pairs, edit known) catch e {
+    match e {
+      SubjectDeleted(_) => return known.save(is_short_run)
+      Stopped(stop) => {
+        known.save(is_short_run) catch unsaved {
+          Log.line("{system.unquoted_line(unsaved.reason)}")
+        }
+
+        fail stop
+      }
+    }
   }
 
   known.save(is_short_run)
@@ -228,6 +238,13 @@ fn fetch_history(
     }
   }
 
+  // **The subject counts as deleted exactly if the registry said so,** of it or of every version.
+  claim if registry.was_said_deleted(subject) { fails SubjectDeleted(_) }
+  claim if succeeds and result.versions.is_empty() { Registry.layout never called }
+  claim if fails SubjectDeleted(_) {
+    registry.was_said_deleted(subject) or are_all_deleted(subject, listed)
+  }
+
   claim if registry.is_locked_out() { fails Stopped(_) }
 
   numbers = history.in_order(listed)
@@ -249,7 +266,7 @@ fn fetch_history(
   }
 
   for i, number in recent {
-    invariant not registry.is_locked_out()
+    invariant not registry.is_locked_out() and not registry.was_said_deleted(subject)
     invariant if versions.latest is some(latest) {
       every later in recent[i..] { latest.number < later }
     }
@@ -281,7 +298,7 @@ fn fetch_history(
   // Older versions take the place of any that have been deleted.
   while first > 0 and versions.pairs.size < wanted_pairs {
     invariant 0 <= first < numbers.size and versions.pairs.size <= wanted_pairs
-    invariant not registry.is_locked_out()
+    invariant not registry.is_locked_out() and not registry.was_said_deleted(subject)
     invariant every version in versions.versions { numbers[first] <= version.number }
     invariant every older in numbers[..first] { Registry.layout(_, _, older, _) never called }
     invariant if versions.pairs.size == wanted_pairs { versions.has(numbers[first]) }
@@ -297,6 +314,9 @@ fn fetch_history(
     schema = fetch_schema(edit source, subject, numbers[first], edit known) else continue
     versions.add_older(Version { number: numbers[first], schema })
   }
+
+  // A subject goes with the last of its versions.
+  if versions.latest is none { fail SubjectDeleted {} }
 
   // What's new can only be saved beside the older versions if those are still this subject's. No
   // pair depends on the answer.

@@ -13,7 +13,19 @@ spec fn is_accounted_for(entries: [Entry]) -> Bool {
 
 spec fn is_reported_once(entries: [Entry], subject: Text) -> Bool {
   times = entries.count(entry => subject_of(entry) == subject)
-  times == 1 or (times == 0 and Registry.version_numbers(_, subject) returned none)
+  times == 1 or (times == 0 and is_deleted(subject))
+}
+
+spec fn is_deleted(subject: Str) -> Bool {
+  Registry.version_numbers(_, subject) returned none
+    or registry.was_said_deleted(subject)
+    or any Registry.version_numbers(_, asked) returned some(listed) {
+      asked == subject and are_all_deleted(subject, listed)
+    }
+}
+
+spec fn are_all_deleted(subject: Str, listed: [Int]) -> Bool {
+  every number in listed { Registry.layout(_, subject, number, _) returned none }
 }
 
 spec fn subject_of(entry: Entry) -> Text? {

@@ -3,7 +3,7 @@ import json { Json }
 import ./avro
 import ./known_versions { KnownVersions }
 import ./layouts { Layout }
-import ./requests { Sender }
+import ./requests { Answer, Sender }
 import ./stopped { Stopped }
 import ./stored_schema { Reference, StoredSchema, VersionNumber }
 
@@ -14,6 +14,9 @@ const empty_list_delay = 1s
 
 // One thing couldn't be read, and the crawl can go on without it.
 pub data Unreadable { reason: Text }
+
+// The subject that's being checked no longer exists.
+pub data SubjectDeleted {}
 
 data VersionId { subject: Text, version: Int }
 
@@ -34,11 +37,12 @@ pub fn Registry.close(edit self) { @sender.close() }
 
 pub fn Registry.subjects_from(edit self, offset: Int) -> List<Text> {
   claim if succeeds {
-    any Registry.get<List<Text>>(_, _) returned some(page) { result == page }
+    any Registry.get<List<Text>>(_, _) returned :found(page) { result == page }
   }
 
-  @get<List<Text>>("/subjects?offset={offset}&limit={page_size}")
+  :found(names) = @get<List<Text>>("/subjects?offset={offset}&limit={page_size}")
     else fail Unreadable { reason: "the registry has no list of subjects" }
+  names
 }
 
 // Returns none if the subject has been deleted. One that hasn't has at least one version, so an
@@ -47,13 +51,13 @@ pub fn Registry.version_numbers(edit self, subject: Str) -> List<Int>? {
   claim if succeeds and result is none { is_deleted() }
   claim if succeeds and result is some(all) {
     not all.is_empty()
-      and any Registry.get<List<VersionNumber>>(_, _) returned some(sent) {
+      and any Registry.get<List<VersionNumber>>(_, _) returned :found(sent) {
         all == sent.map(number => Int(number))
       }
   }
 
   for attempt in 1..=max_empty_lists {
-    numbers = try @get<List<VersionNumber>>("/subjects/{subject}/versions")
+    :found(numbers) = @get<List<VersionNumber>>("/subjects/{subject}/versions") else return none
     if not numbers.is_empty() { return numbers.map(number => Int(number)) }
     if attempt < max_empty_lists {
       requests.pause(empty_list_delay, "the registry lists no versions of {subject}")
@@ -67,11 +71,12 @@ pub fn Registry.known_versions(self, subject: Str, listed: [Int]) -> KnownVersio
   known_versions.load(@sender.state?.versions_file(subject), listed)
 }
 
-// Returns none if the version has been deleted.
+// Returns none if just the version has been deleted.
 pub fn Registry.layout(edit self, subject: Str, number: Int, edit known: KnownVersions) -> Layout? {
   claim if succeeds and result is none { is_deleted() and Sender.get.calls.size == 1 }
   claim if succeeds { Sender.get never failed }
   claim if is_locked_out() { fails Stopped(_) }
+  claim was_said_deleted(subject) == (fails SubjectDeleted(_))
 
   claim before Registry.fetch_version(_, name, asked, _) { name == subject and asked == number }
   claim never uses KnownVersions.add except [Registry.fetch_version]
@@ -79,7 +84,7 @@ pub fn Registry.layout(edit self, subject: Str, number: Int, edit known: KnownVe
   stored = known.get(number) else try @fetch_version(subject, number, edit known)
   check_is_avro(stored)
   var seen = Set<VersionId>()
-  imports = @imports_of(stored, edit seen)
+  imports = @imports_of(subject, stored, edit seen)
   avro.parse(stored.schema, imports) catch e {
     fail Unreadable { reason: "invalid Avro: {e.reason}" }
   }
@@ -95,22 +100,42 @@ pub fn Registry.fetch_version(
   // **Only what the registry sent for this very version becomes known.**
   claim before KnownVersions.add(_, added) {
     added.version == number
-      and last Registry.stored_schema(_, subject, number) returned sent
+      and last Registry.stored_schema(_, subject, number) returned :found(sent)
       and sent == added
   }
 
-  sent = try @stored_schema(subject, number)
-  known.add(sent)
-  sent
+  claim if is_locked_out() { fails Stopped(_) }
+
+  match @stored_schema(subject, number) {
+    :found(sent) => {
+      known.add(sent)
+      sent
+    }
+    :missing(:version) => none
+    :missing(:subject) => fail SubjectDeleted {}
+  }
 }
 
 // **A failed request never passes for a deletion.**
-spec fn is_deleted() -> Bool { last Sender.get returned none and Sender.get never failed }
+spec fn is_deleted() -> Bool {
+  last Sender.get returned :missing(_) and Sender.get never failed
+}
+
+pub spec fn was_said_deleted(subject: Str) -> Bool {
+  Registry.stored_schema(_, subject, _) returned :missing(:subject)
+}
 
 pub spec fn is_locked_out() -> Bool { Sender.get failed :locked_out(_) }
 
 // Returns the schemas that this one refers to, directly or not, each after those that it needs.
-fn Registry.imports_of(edit self, stored: StoredSchema, edit seen: Set<VersionId>) -> List<Text> {
+// `subject` is the one that's being checked.
+fn Registry.imports_of(
+  edit self,
+  subject: Str,
+  stored: StoredSchema,
+  edit seen: Set<VersionId>,
+) -> List<Text> {
+  claim was_said_deleted(subject) == (fails SubjectDeleted(_))
   claim if succeeds { Sender.get never failed }
   claim if is_locked_out() { fails Stopped(_) }
   claim before Sender.get(_, _) { not is_locked_out() }
@@ -118,35 +143,41 @@ fn Registry.imports_of(edit self, stored: StoredSchema, edit seen: Set<VersionId
   var imports = List<Text>()
   for reference in stored.references {
     if not seen.add(id_of(reference)) { continue }
-    target = @follow(id_of(reference)) catch Unreadable(e) {
+    target = @follow(subject, id_of(reference)) catch Unreadable(e) {
       fail Unreadable {
         reason: "its reference {reference.subject} v{reference.version}: {e.reason}",
       }
     }
 
-    imports.append(@imports_of(target, edit seen))
+    imports.append(@imports_of(subject, target, edit seen))
     imports.push(target.schema)
   }
 
   imports
 }
 
-fn Registry.follow(edit self, reference: VersionId) -> StoredSchema {
+fn Registry.follow(edit self, subject: Str, reference: VersionId) -> StoredSchema {
   if @referenced.get(reference) is some(known) { return known }
-  stored = @stored_schema(reference.subject, reference.version)
-    else fail Unreadable { reason: "it doesn't exist" }
+  answer = @stored_schema(reference.subject, reference.version)
+  if answer is :missing(:subject) and reference.subject == subject { fail SubjectDeleted {} }
+  :found(stored) = answer else fail Unreadable { reason: "it doesn't exist" }
   check_is_avro(stored)
   @referenced[reference] = stored
   stored
 }
 
-fn Registry.stored_schema(edit self, subject: Str, number: Int) -> StoredSchema? {
-  stored = try @get<StoredSchema>("/subjects/{subject}/versions/{number}")
-  if stored.version != number {
+fn Registry.stored_schema(edit self, subject: Str, number: Int) -> Answer<StoredSchema> {
+  // **What's missing is just what the registry said.**
+  claim if succeeds and result is :missing(what) {
+    last Sender.get returned :missing(said) and said == what
+  }
+
+  answer = @get<StoredSchema>("/subjects/{subject}/versions/{number}")
+  if answer is :found(stored) and stored.version != number {
     fail Unreadable { reason: "the registry sent version {stored.version} instead" }
   }
 
-  stored
+  answer
 }
 
 fn check_is_avro(stored: StoredSchema) {
@@ -155,21 +186,26 @@ fn check_is_avro(stored: StoredSchema) {
   }
 }
 
-fn Registry.get<T: Json + Owned>(edit self, path: Url) -> T? {
+fn Registry.get<T: Json + Owned>(edit self, path: Url) -> Answer<T> {
   claim if succeeds { Sender.get never failed }
 
   // **A refused key stops the crawl.**
   claim if is_locked_out() { fails Stopped(_) }
 
-  document = try (@sender.get(path) catch requests.Failure(failure) {
+  answer = @sender.get(path) catch requests.Failure(failure) {
     match failure {
       :locked_out(reason) => fail Stopped { reason }
       :unavailable(reason) if @is_down() => fail Stopped { reason }
       :unavailable(reason) | :refused(reason) => fail Unreadable { reason }
     }
-  })
+  }
 
-  document.root().decode<T>() catch e { fail Unreadable { reason: "unexpected reply: {e}" } }
+  match answer {
+    :found(document) => :found(document.root().decode<T>() catch e {
+      fail Unreadable { reason: "unexpected reply: {e}" }
+    })
+    :missing(what) => :missing(what)
+  }
 }
 
 // Tells one broken entry, which shouldn't end hours of work, from a registry that's down.

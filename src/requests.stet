@@ -14,12 +14,17 @@ const max_delay = 5m
 
 const time_limit = 1m  // for one request
 
-// The registry's error codes for a subject and a version that don't exist.
-const not_found_codes = [40401, 40402]
-
 // Without `:once`, the client would resend a GET whose connection had closed, outside any turn.
 // Without `truncate_body`, it would drop the Retry-After of an error whose body broke off.
 const single_get = web.Request { effect: :once, truncate_body: true, max_body: json.max_size }
+
+pub type Answer<T> = found(T) | missing(Missing)
+
+// What the registry may say doesn't exist, with the error code of its 404.
+pub table Missing | code: Int {
+  subject         | 40401
+  version         | 40402
+}
 
 pub type Failure =
   | refused(Text)      // This request won't work, but others may.
@@ -65,14 +70,13 @@ pub fn Sender.close(edit self) {
   if edit @state is some(shared) { shared.close() }
 }
 
-// Returns none if the registry says that there's no such subject or version. Being throttled isn't
-// a failure, so this waits for as long as that lasts.
-pub fn Sender.get(edit self, path: Url) -> json.Doc? {
+// Being throttled isn't a failure, so this waits for as long as that lasts.
+pub fn Sender.get(edit self, path: Url) -> Answer<json.Doc> {
   // **Only the registry's own 404 means that something doesn't exist.**
-  claim if succeeds and result is none {
+  claim if succeeds and result is :missing(what) {
     last Sender.send_in_turn returned :response(response)
       and response.status == 404
-      and says_not_found(response)
+      and missing_in(response) == what
   }
 
   // **A key that's refused isn't tried again.**
@@ -83,8 +87,7 @@ pub fn Sender.get(edit self, path: Url) -> json.Doc? {
   loop {
     sent = @send_in_turn(path)
     match classify(sent) {
-      :found(document) => return document
-      :not_found => return none
+      :answered(answer) => return answer
       :final(failure) => fail failure
       :throttled => {
         throttles += 1
@@ -209,7 +212,7 @@ pub fn pause(duration: Duration, reason: Str) {
   Turns.pause(duration)
 }
 
-type Outcome = found(json.Doc) | not_found | throttled | failed(Text) | final(Failure)
+type Outcome = answered(Answer<json.Doc>) | throttled | failed(Text) | final(Failure)
 
 fn classify(sent: web.SendResult) -> Outcome {
   reason = summary(sent)
@@ -223,9 +226,10 @@ fn classify(sent: web.SendResult) -> Outcome {
         return :failed("the registry's reply was cut off, or isn't JSON")
       }
 
-      :found(document)
+      :answered(:found(document))
     }
-    (some(404), :response(response)) if says_not_found(response) => :not_found
+    (some(404), :response(response)) if missing_in(response) is some(what) =>
+      :answered(:missing(what))
     (_, :response(_) | :too_large(_, _) | :invalid(_)) => :final(:refused(reason))
     (_, :not_sent(cause)) if cause.is_lasting() => :final(:unavailable(reason))
     else => :failed(reason)
@@ -233,9 +237,10 @@ fn classify(sent: web.SendResult) -> Outcome {
 }
 
 // A 404 without one of these codes may come from a proxy, and says nothing about the subject.
-fn says_not_found(response: web.Response) -> Bool {
-  document = response.json() catch _ { return false }
-  document.at("error_code").as_int() is some(code) and not_found_codes.has(code)
+fn missing_in(response: web.Response) -> Missing? {
+  document = response.json() catch _ { return none }
+  code = try document.at("error_code").as_int()
+  Missing.all.first_where(what => what.code == code)
 }
 
 fn summary(sent: web.SendResult) -> Text {

@@ -22,6 +22,13 @@ fn wait_reply(status: Int, seconds: Int) -> List<Step> {
 // `gaps` has the time from each request's arrival to the next one's.
 data Run { results: List<Text>, gaps: List<Duration> }
 
+fn shown(answer: Answer<json.Doc>) -> Text {
+  match answer {
+    :found(document) => document.json()
+    :missing(what) => "no {what.name}"
+  }
+}
+
 // Makes `gets` calls, which have to use up the script exactly.
 fn run(script: [List<Step>], gets: Int = 1, limit: WindowLimit = ten_a_second) -> Run {
   site = web.site("http://registry:80")
@@ -37,7 +44,7 @@ fn run(script: [List<Step>], gets: Int = 1, limit: WindowLimit = ten_a_second) -
     },
     () => with Turns = pacing.even_turns(limit) {
       var sender = Sender.new(site, none, limit)
-      List.filled_by(gets, _ => (sender.get("/subjects")?.json() else "none") catch e { "{e}" })
+      List.filled_by(gets, _ => shown(sender.get("/subjects")) catch e { "{e}" })
     },
   )
   expect outcome.unfinished_steps.is_empty() and arrivals.size == script.size
@@ -118,8 +125,8 @@ test "a refusal isn't tried again" {
 }
 
 test "only the registry's own 404 means that something doesn't exist" {
-  expect run([reply(404, body: each(`{"error_code": 40401}`, `{"error_code": 40402}`))]).results
-    == ["none"]
+  expect run([reply(404, body: `{"error_code": 40401}`)]).results == ["no subject"]
+  expect run([reply(404, body: `{"error_code": 40402}`)]).results == ["no version"]
   expect run([reply(404, body: each(`{"error_code": 404}`, "<html>"))]).results
     == [`refused("the registry answered with status 404")`]
 }
