@@ -27,6 +27,8 @@ shared type FakeRegistry {
   odd_lists: List<FakeResponse> = [],  // the first replies to requests for a list of versions
   lists_asked: List<Size> = [],  // where those requests are in `arrivals`, whatever they got
   versions_asked: List<Text> = [],  // the requests for single versions, such as "orders/2"
+  money_replies: List<FakeResponse> = [],  // the first replies to requests for money v1
+  money_asked: List<Size> = [],  // where those requests are in `arrivals`, whatever they got
 }
 
 FakeRegistry is Peers {
@@ -60,6 +62,11 @@ FakeRegistry is Peers {
       ["GET", "subjects", subject, "versions", digits] => {
         number = digits.to_int() else panic("a version is a number")
         @versions_asked.push("{subject}/{number}")
+        if subject == "money" and number == 1 {
+          @money_asked.push(@arrivals.size - 1)
+          if @money_replies.get(@money_asked.size - 1) is some(reply) { return reply }
+        }
+
         schema = @subjects[subject][number - 1]
         stored(number, schema, @references.get(schema) else "[]")
       }
@@ -442,6 +449,42 @@ test "a reference that's missing or circular leaves the pair undecided" {
   with_registry([("gone", [""]), ("orders", [schema, order(int)])], () => {
     expect run_crawl().stdout.starts_with("orders v1 -> v2: UNDECIDED\n  v1: {reason}\n")
   })
+}
+
+const server_error = FakeResponse { status: 500 }
+
+// Each of these subjects has three equal versions that refer to money v1, its only version.
+fn crawl_users_of_money(names: [Text], money_replies: [FakeResponse]) -> CommandResult {
+  var run = CommandResult {}
+  schema = order(`"Money"`)
+  Peers.per_second = 1000
+  Peers.references[schema] = references_to([("money", 1)])
+  Peers.money_replies = money_replies
+  var subjects: List<(Text, List<Text>)> = [("money", [record("Money", [])])]
+  for name in names { subjects.push((name, List.filled(3, schema))) }
+  with_registry(subjects, () => {
+    process = scenarios.start_command("--limit 1000")
+    exit_code = process.wait_for_exit(1h) else panic("the crawl didn't end")
+    run = CommandResult { exit_code, stdout: process.stdout() }
+  })
+
+  run
+}
+
+fn pairs_in(run: CommandResult) -> List<Text> {
+  run.stdout.lines().filter(line => line.contains(" -> ")).map(line => Text(line))
+}
+
+test "a reference that has used up its attempts gets just one for each later version" {
+  run = crawl_users_of_money(["orders"], List.filled(100, server_error))
+  expect run.exit_code == 3 and Peers.money_asked.size == 10
+  expect pairs_in(run) == ["orders v1 -> v2: UNDECIDED", "orders v2 -> v3: UNDECIDED"]
+}
+
+test "a reference that comes back is used from then on" {
+  run = crawl_users_of_money(["orders"], List.filled(8, server_error))
+  expect run.exit_code == 3 and Peers.money_asked.size == 9
+  expect pairs_in(run) == ["orders v1 -> v2: UNDECIDED", "orders v2 -> v3: compatible"]
 }
 
 // ## When things go wrong
