@@ -487,6 +487,54 @@ test "a reference that comes back is used from then on" {
   expect pairs_in(run) == ["orders v1 -> v2: UNDECIDED", "orders v2 -> v3: compatible"]
 }
 
+table Setback      | status: Int | pause: Duration? | is_failure: Bool {
+  error            | 500         | none             | true
+  dropped          | 0           | none             | true
+  error_with_pause | 500         | 20s              | true
+  throttled        | 429         | 20s              | false
+  refused          | 400         | none             | false
+}
+
+type Errors = Int where 0 <= it <= 9  // in a row, before another setback
+type Setbacks = List<(Errors, Setback)> where it.size <= 4
+
+fn Setback.reply(self) -> FakeResponse {
+  pause = @pause else return FakeResponse { status: @status }
+  asking_to_wait(@status, "{pause.seconds()}")
+}
+
+test "however a shared reference fails, only one version waits out all of its retries" (
+  setbacks: Setbacks,
+) {
+  script = setbacks.flat_map(((errors, setback)) => List.filled(errors, Setback.error) + [setback])
+  run = crawl_users_of_money(["a", "b"], script.map(setback => setback.reply()))
+
+  // `unread` counts how many of the six versions have given up on it.
+  var asked = 0, attempts = 8, unread = 0, failures = 0
+  for setback in script {
+    if unread == 6 { break }
+    if setback.is_failure { failures += 1 }
+    if failures == attempts or setback == :refused {
+      // The version gives up, and the crawl goes on as soon as the registry allows.
+      at = Peers.money_asked[asked]
+      if Peers.arrivals.get(at + 1) is some(next) {
+        pause = setback.pause else 0s
+        expect pause <= next - Peers.arrivals[at] < pause + 100ms
+      }
+
+      if failures == attempts { attempts = 1 }
+      unread += 1
+      failures = 0
+    }
+
+    asked += 1
+  }
+
+  expect Peers.money_asked.size == if unread == 6 { asked } else { asked + 1 }
+  expect pairs_in(run).map(line => line.ends_with("UNDECIDED"))
+    == [0, 1, 3, 4].map(older => older < unread)[..]
+}
+
 // ## When things go wrong
 
 const two_subjects: List<(Text, List<Text>)> = [("a", [int, int]), ("b", [int, int])]
