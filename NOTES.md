@@ -51,7 +51,9 @@
 - A problem is named by its record and field, once however many fields hold that record. `[]` after
   the name means an array's items, and `{}` a map's values.
 - References to other subjects are followed, and each is fetched once in each run. One that couldn't
-  be fetched is asked for again by the next version that needs it.
+  be fetched is asked for again by the next version that needs it. Once it has used up its eight
+  attempts as a reference, each later version makes just one, with no wait for a retry. Being
+  throttled doesn't use that one up.
 - If references define one type twice, as two versions of one subject do, the pair is `UNDECIDED`.
 
 ### The report

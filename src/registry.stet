@@ -3,7 +3,7 @@ import json { Json }
 import ./avro
 import ./known_versions { KnownVersions }
 import ./layouts { Layout }
-import ./requests { Answer, Sender }
+import ./requests { Answer, Sender, max_attempts }
 import ./stopped { Stopped }
 import ./stored_schema { Reference, StoredSchema, VersionNumber }
 
@@ -13,7 +13,7 @@ const max_empty_lists = 3  // of one subject's versions
 const empty_list_delay = 1s
 
 // One thing couldn't be read, and the crawl can go on without it.
-pub data Unreadable { reason: Text }
+pub data Unreadable { reason: Text, is_out_of_attempts: Bool = false }
 
 // The subject that's being checked no longer exists.
 pub data SubjectDeleted {}
@@ -25,7 +25,11 @@ fn id_of(reference: Reference) -> VersionId {
 }
 
 // Many schemas share a reference, and a version never changes, so each is fetched once.
-pub type Registry { sender: Sender, referenced: Map<VersionId, StoredSchema> = Map() }
+pub type Registry {
+  sender: Sender,
+  referenced: Map<VersionId, StoredSchema> = Map(),
+  broken: Set<VersionId> = Set(),  // references that have used up their attempts
+}
 
 pub fn Registry.new(take sender: Sender) -> Registry { Registry { sender } }
 
@@ -158,7 +162,14 @@ fn Registry.imports_of(
 
 fn Registry.follow(edit self, subject: Str, reference: VersionId) -> StoredSchema {
   if @referenced.get(reference) is some(known) { return known }
-  answer = @stored_schema(reference.subject, reference.version)
+
+  // Waiting out the retries again for each version that needs it could take days.
+  attempts = if @broken.has(reference) { 1 } else { max_attempts }
+  answer = @stored_schema(reference.subject, reference.version, attempts) catch Unreadable(e) {
+    if e.is_out_of_attempts { @broken.add(reference) }
+    fail e
+  }
+
   if answer is :missing(:subject) and reference.subject == subject { fail SubjectDeleted {} }
   :found(stored) = answer else fail Unreadable { reason: "it doesn't exist" }
   check_is_avro(stored)
@@ -166,13 +177,18 @@ fn Registry.follow(edit self, subject: Str, reference: VersionId) -> StoredSchem
   stored
 }
 
-fn Registry.stored_schema(edit self, subject: Str, number: Int) -> Answer<StoredSchema> {
+fn Registry.stored_schema(
+  edit self,
+  subject: Str,
+  number: Int,
+  attempts: Int = max_attempts,
+) -> Answer<StoredSchema> {
   // **What's missing is just what the registry said.**
   claim if succeeds and result is :missing(what) {
     last Sender.get returned :missing(said) and said == what
   }
 
-  answer = @get<StoredSchema>("/subjects/{subject}/versions/{number}")
+  answer = @get<StoredSchema>("/subjects/{subject}/versions/{number}", attempts)
   if answer is :found(stored) and stored.version != number {
     fail Unreadable { reason: "the registry sent version {stored.version} instead" }
   }
@@ -186,17 +202,18 @@ fn check_is_avro(stored: StoredSchema) {
   }
 }
 
-fn Registry.get<T: Json + Owned>(edit self, path: Url) -> Answer<T> {
+fn Registry.get<T: Json + Owned>(edit self, path: Url, attempts: Int = max_attempts) -> Answer<T> {
   claim if succeeds { Sender.get never failed }
 
   // **A refused key stops the crawl.**
   claim if is_locked_out() { fails Stopped(_) }
 
-  answer = @sender.get(path) catch requests.Failure(failure) {
+  answer = @sender.get(path, attempts) catch requests.Failure(failure) {
     match failure {
       :locked_out(reason) => fail Stopped { reason }
-      :unavailable(reason) if @is_down() => fail Stopped { reason }
-      :unavailable(reason) | :refused(reason) => fail Unreadable { reason }
+      :unavailable(reason) | :unreachable(reason) if @is_down() => fail Stopped { reason }
+      :unavailable(reason) => fail Unreadable { reason, is_out_of_attempts: true }
+      :unreachable(reason) | :refused(reason) => fail Unreadable { reason }
     }
   }
 

@@ -8,7 +8,7 @@ import ./pacing { Replies, Turns }
 import ./state { State }
 
 // With these, a request that keeps failing is given up after about two minutes.
-const max_failures = 8
+pub const max_attempts = 8
 const first_delay = 1s
 const max_delay = 5m
 
@@ -29,6 +29,7 @@ pub table Missing | code: Int {
 pub type Failure =
   | refused(Text)      // This request won't work, but others may.
   | unavailable(Text)  // Every attempt failed.
+  | unreachable(Text)  // It couldn't be sent, for a reason that another attempt wouldn't change.
   | locked_out(Text)   // The key isn't accepted, and using it again could get it suspended.
 
 pub type Sender {
@@ -70,8 +71,8 @@ pub fn Sender.close(edit self) {
   if edit @state is some(shared) { shared.close() }
 }
 
-// Being throttled isn't a failure, so this waits for as long as that lasts.
-pub fn Sender.get(edit self, path: Url) -> Answer<json.Doc> {
+// Being throttled doesn't use up an attempt, so this waits for as long as that lasts.
+pub fn Sender.get(edit self, path: Url, attempts: Int = max_attempts) -> Answer<json.Doc> {
   // **Only the registry's own 404 means that something doesn't exist.**
   claim if succeeds and result is :missing(what) {
     last Sender.send_in_turn returned :response(response)
@@ -100,7 +101,7 @@ pub fn Sender.get(edit self, path: Url) -> Answer<json.Doc> {
       }
       :failed(reason) => {
         failures += 1
-        if failures == max_failures { fail Failure.unavailable(reason) }
+        if failures >= attempts { fail Failure.unavailable(reason) }
         delay = backoff.delay_after(failures, first_delay, max_delay)
         pause(max(delay, pause_in(sent, @limit.per) else 0s), reason)
       }
@@ -231,7 +232,7 @@ fn classify(sent: web.SendResult) -> Outcome {
     (some(404), :response(response)) if missing_in(response) is some(what) =>
       :answered(:missing(what))
     (_, :response(_) | :too_large(_, _) | :invalid(_)) => :final(:refused(reason))
-    (_, :not_sent(cause)) if cause.is_lasting() => :final(:unavailable(reason))
+    (_, :not_sent(cause)) if cause.is_lasting() => :final(:unreachable(reason))
     else => :failed(reason)
   }
 }
