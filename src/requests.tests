@@ -10,9 +10,13 @@ const ten_a_second = WindowLimit { n: 10, per: 1s }
 const reply_ms = 20
 
 // The connection stays open, so the next request reuses it.
-fn reply(status: Int, headers: Str = "", body: Str = "7") -> List<Step> {
+fn reply(status: Int, headers: Str = "", body: Str = "7", after_ms: Int = reply_ms) -> List<Step> {
   head = "HTTP/1.1 {status} X\r\n{headers}content-length: {body.size}\r\n\r\n"
-  [test_peers.send(reply_ms, head + body)]
+  [test_peers.send(after_ms, head + body)]
+}
+
+fn closing_reply(status: Int, after_ms: Int) -> List<Step> {
+  reply(status, "connection: close\r\n", after_ms: after_ms) + [Step { action: :close }]
 }
 
 fn wait_reply(status: Int, seconds: Int) -> List<Step> {
@@ -29,13 +33,19 @@ fn shown(answer: Answer<json.Doc>) -> Text {
   }
 }
 
-// Makes `gets` calls, which have to use up the script exactly.
-fn run(script: [List<Step>], gets: Int = 1, limit: WindowLimit = ten_a_second) -> Run {
+// Makes `gets` calls, which have to use up the script exactly. `opening_ms` has how long each
+// connection takes to open, and its last is for all later ones.
+fn run(
+  script: [List<Step>],
+  gets: Int = 1,
+  limit: WindowLimit = ten_a_second,
+  opening_ms: [Int] = [],
+) -> Run {
   site = web.site("http://registry:80")
   var arrivals = List<Int>()
   outcome = with_peers(
     100h,
-    [test_peers.Server { port: 80 }],
+    [test_peers.Server { port: 80, dials: opening_ms.map(ms => :delay(ms)) }],
     [],
     (event, received) => {
       if test_peers.read_http_message(edit received) is none { return [] }
@@ -129,6 +139,23 @@ test "only the registry's own 404 means that something doesn't exist" {
   expect run([reply(404, body: `{"error_code": 40402}`)]).results == ["no version"]
   expect run([reply(404, body: each(`{"error_code": 404}`, "<html>"))]).results
     == [`refused("the registry answered with status 404")`]
+}
+
+// ## Even spacing
+
+const six_hundred_a_minute = WindowLimit { n: 600, per: 1m }
+
+test "a connection that opens slowly doesn't bring its first two requests together" {
+  script = List.filled_by(15, i => {
+    if i % 3 == 2 { closing_reply(200, 0) } else { reply(200, after_ms: 0) }
+  })
+
+  for gap in run(script, 15, six_hundred_a_minute, opening_ms: [150]).gaps { expect gap >= 90ms }
+}
+
+test "slow replies don't widen the gaps, even if each has its own connection" {
+  script = List.filled(15, each(reply(200, after_ms: 50), closing_reply(200, 50)))
+  for gap in run(script, 15, six_hundred_a_minute).gaps { expect gap < 110ms }
 }
 
 // ## Retry-After, however it's written
