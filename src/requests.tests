@@ -158,6 +158,47 @@ test "slow replies don't widen the gaps, even if each has its own connection" {
   for gap in run(script, 15, six_hundred_a_minute).gaps { expect gap < 110ms }
 }
 
+type DelayMs = Int where 0 <= it <= 3000
+type Status = Int where it is 200 | 400 | 500
+type Ending = kept_open(Status) | closed(Status) | lost
+
+// `opening_ms` only counts if the request needs a new connection.
+data Exchange { opening_ms: DelayMs, reply_ms: DelayMs, ending: Ending }
+type Exchanges = List<Exchange> where it.size <= 7
+
+fn Exchange.steps(self) -> List<Step> {
+  match @ending {
+    :kept_open(status) => reply(status, after_ms: @reply_ms)
+    :closed(status) => closing_reply(status, @reply_ms)
+    :lost => [Step { after_ms: @reply_ms, action: :reset }]
+  }
+}
+
+fn Exchange.is_retried(self) -> Bool { @ending is :kept_open(500) | :closed(500) | :lost }
+
+test "requests arrive evenly spaced and no later than they must, however slow each part is" (
+  exchanges: Exchanges,
+) {
+  spacing = 2s
+  jitter = 10ms  // of the simulated network
+  all = exchanges + [Exchange { opening_ms: 0, reply_ms: 0, ending: :closed(200) }]
+  new_connections =
+    List.filled_by(all.size, i => i).filter(i => i == 0 or all[i - 1].ending is not :kept_open(_))
+  seen = run(
+    all.map(exchange => exchange.steps()),
+    all.count(exchange => not exchange.is_retried()),
+    WindowLimit { n: 30, per: 30 * spacing },
+    new_connections.map(i => Int(all[i].opening_ms)),
+  )
+
+  for i, gap in seen.gaps {
+    expect gap >= spacing - jitter
+    if all[i].is_retried() { continue }
+    opening = if new_connections.has(i + 1) { all[i + 1].opening_ms * 1ms } else { 0s }
+    expect gap <= max(spacing, all[i].reply_ms * 1ms) + opening + jitter
+  }
+}
+
 // ## Retry-After, however it's written
 
 type Seconds = Int where 1 <= it <= 2000

@@ -299,6 +299,14 @@ test "two runs in a row keep to one limit" {
   })
 }
 
+test "a slow save before a request doesn't bring the next one closer to it" {
+  with_usual_registry(() => {
+    set_disk_fault(:slow(150ms))
+    expect run_command("--limit 600 --per 1m --state saved") == usual_result
+    expect is_within_limit(1, 90ms)
+  })
+}
+
 test "earlier requests count toward this run's own limit, even those of a killed run" {
   Peers.odd_replies[last_path] = FakeResponse { delay_ms: 30_000 }
   with_usual_registry(() => {
