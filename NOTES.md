@@ -29,6 +29,8 @@
 14. A run that's refused its folder sends nothing, and leaves what's saved as it was.
 15. A subject that the registry said was deleted while it was being checked isn't in the report, its
     counts or the exit code.
+16. Opening a connection slowly never brings two requests closer together than the limit's even
+    spacing.
 
 ## Other rules
 ### Compatibility
@@ -78,6 +80,8 @@
 - `--limit` is required, since the registry doesn't tell its limit. Others who use the key aren't
   counted toward it.
 - Requests go one at a time, evenly spaced. Retries count toward the limit.
+- The gap after a request counts from when its connection was open, so a slow reply doesn't add to
+  it. If no reply came, it counts from when the request failed.
 - Retry-After is obeyed with any status, however long it is. It may be a number of seconds, several
   joined by commas, an HTTP date in `GMT` or `UTC`, or an ISO 8601 date and time with `Z` or an
   offset. Of several numbers, or several headers, the longest wait counts.

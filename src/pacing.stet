@@ -19,7 +19,14 @@ pub fn even_turns(limit: WindowLimit) -> Limiter {
     and spacing.n == 1
     and spacing.per.micros() * limit.n >= limit.per.micros()
 
-  Limiter.new(WindowLimit { n: 1, per: limit.per.micros().ceil_div(limit.n) * 1us }, margin: 0s)
+  Limiter.new(WindowLimit { n: 1, per: even_gap(limit) }, margin: 0s)
+}
+
+fn even_gap(limit: WindowLimit) -> Duration { limit.per.micros().ceil_div(limit.n) * 1us }
+
+// A request may leave long after its turn, so the gap before the next is counted from then.
+pub fn keep_gap_after(departure: MonotonicTime, limit: WindowLimit) {
+  Turns.pause(max(departure + even_gap(limit) - Clock.monotonic(), 0s))
 }
 
 // The registry counts a request when it arrives, which may be long after its turn, but is never

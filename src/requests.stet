@@ -126,7 +126,7 @@ fn Sender.send_in_turn(edit self, path: Url) -> web.SendResult {
   claim after pause_in(_, _) returned some(duration) { Turns.pause(duration) called }
 
   // It's counted when it has ended, and the pause is the one that its own reply asks for now.
-  claim after send(_, _) returned _ { Replies.count called }
+  claim after send(_, _) returned _ { Replies.count called and pacing.keep_gap_after called }
   claim after send(_, _) returned :response(response) {
     any pacing.requested_pause(headers, now, period) returned asked {
       headers == response.headers
@@ -149,8 +149,10 @@ fn Sender.send_in_turn(edit self, path: Url) -> web.SendResult {
   }
 
   if edit @state is some(shared) { shared.note_sending() }
+  started = Clock.monotonic()
   sent = send(@api, path)
   @replies.count()
+  pacing.keep_gap_after(departure_of(sent, started), @limit)
 
   // Any response may ask for a pause, even a successful one.
   if pause_in(sent, @limit.per) is some(duration) {
@@ -160,6 +162,13 @@ fn Sender.send_in_turn(edit self, path: Url) -> web.SendResult {
   }
 
   sent
+}
+
+// A request leaves once its connection is open. Only a response says how long that took, so without
+// one it may have left just now.
+fn departure_of(sent: web.SendResult, started: MonotonicTime) -> MonotonicTime {
+  :response(response) = sent else return Clock.monotonic()
+  started + response.timing.connect + response.timing.handshake
 }
 
 fn Sender.share_pause(edit self, duration: Duration) {
