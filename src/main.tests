@@ -24,6 +24,8 @@ shared type FakeRegistry {
   repeated: List<Int> = [],   // which requests for a page get the last page again
   last_page: Text = "",
   pager: Pager? = none,  // gives pages of the size that's asked for, in place of `page`
+  newcomers: Size = 0,  // how many of the first subjects the pager leaves out at first
+  newcomers_at: Size = 0,  // and for how many pages
   odd_lists: List<FakeResponse> = [],  // the first replies to requests for a list of versions
   lists_asked: List<Size> = [],  // where those requests are in `arrivals`, whatever they got
   versions_asked: List<Text> = [],  // the requests for single versions, such as "orders/2"
@@ -48,7 +50,8 @@ FakeRegistry is Peers {
       ["GET", "subjects"] => {
         if edit @pager is some(pager) {
           (offset, limit) = (number_in(request, "offset"), number_in(request, "limit"))
-          return FakeResponse { body: json.encode(pager.answer(@subjects.keys(), offset, limit)) }
+          listed = @subjects.keys()[if pager.requests < @newcomers_at { @newcomers } else { 0 }..]
+          return FakeResponse { body: json.encode(pager.answer(listed, offset, limit)) }
         }
 
         repeats = @repeated.has(@arrivals.size) and not @last_page.is_empty()
@@ -289,6 +292,20 @@ test "a whole list is complete when every second page begins early" {
 
 test "a whole list is complete when the overlap keeps changing" {
   expect_whole_report(1000, in_rotation(List.filled_by(11, shift => Reply.early(shift))))
+}
+
+test "subjects that are added at the front are checked, even if pages overlap" {
+  (count, added, after_page, overlap) = each((200, 200, 3, 0), (200, 200, 3, 1), (310, 300, 2, 50))
+  all = pages.names(added, "a") + pages.names(count)
+  Peers.pager = Pager { script: in_rotation([:early(overlap)]) }
+  Peers.newcomers = added
+  Peers.newcomers_at = after_page
+  with_registry(all.map(name => (name, [int, int])), () => {
+    run = run_crawl()
+    expect run.exit_code == 0
+    expect run.stdout.lines().last()
+      == "{all.size} subjects, {all.size} pairs: {all.size} compatible, 0 incompatible, 0 undecided."
+  })
 }
 
 test "the check is incomplete if only the first page is ever sent" {

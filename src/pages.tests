@@ -1,6 +1,8 @@
 // Pages of subjects, right and wrong, for the tests of listing and of whole crawls.
 
-pub fn names(count: Int) -> List<Text> { List.filled_by(count, i => "s{i.zero_pad(3)}") }
+pub fn names(count: Int, prefix: Str = "s") -> List<Text> {
+  List.filled_by(count, i => "{prefix}{i.zero_pad(3)}")
+}
 
 pub fn page_at(all: [Text], offset: Int, size: Int) -> List<Text> {
   copy all[min(offset, all.size)..].first_items(size)
