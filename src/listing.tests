@@ -169,10 +169,43 @@ test "overlaps and a deletion leave the list whole" (
     lasting = all[deleted..]
     var pager = Pager { script: overlapping(overlaps) }
     listed = list(offset => {
-      pager.answer(if pager.requests < at { all[..] } else { lasting }, offset, 100)
+      pager.answer(if pager.sent.size < at { all[..] } else { lasting }, offset, 100)
     })
 
     expect listed.progress == :complete and listed.subjects.last_items(lasting.size) == lasting
+  }
+}
+
+type Count = Int where 1 <= it <= 350
+
+test "a batch that's added at the front is listed in full once a page has begun in it" (
+  count: Count,
+  added: Count,
+  overlap: Overlap,
+  lapses: [(Request, Lapse); 2],
+) {
+  var script = overlapping([overlap])
+  for (request, lapse) in lapses { script[request] = lapse.reply }
+  lasting = names(count)
+  all = names(added, "a") + lasting
+  for at in 1..6 {
+    var pager = Pager { script }
+    listed =
+      list(offset => pager.answer(if pager.sent.size < at { lasting } else { all }, offset, 100))
+    was_seen = pager.sent.any(page => page.first() is some(name) and name.starts_with("a"))
+    expect listed.progress == :complete and listed.subjects == if was_seen { all } else { lasting }
+  }
+}
+
+// The first page of a list that has grown looks just like an old copy of a later one.
+test "copies of earlier pages aren't taken for the start of a list that has grown" {
+  all = names(each(7, 12))
+  replies: [Reply] = [:right, :repeat, :empty, :stale(2), :stale(3)]
+  for mix in 0..5.pow(6) {
+    script = [Reply.right, Reply.repeat] + List.filled_by(6, i => replies[mix / 5.pow(i) % 5])
+    var pager = Pager { script }
+    listed = list(offset => pager.answer(all, offset, 3), asked: 3)
+    expect listed.progress == :complete and listed.subjects == all
   }
 }
 
@@ -182,7 +215,8 @@ test "a first page that's sent again isn't the whole list if another name has be
 }
 
 test "the registry that's proved about does get listed" {
-  replies: List<SteadyReply> = [:early(0), :repeat, :empty] + List.filled(9, SteadyReply.early(5))
+  replies: List<SteadyReply> =
+    [:early(0), :repeat(0), :empty] + List.filled(9, SteadyReply.early(5))
   expect list_steady_registry(names(150), 100, replies) == names(150)
 }
 

@@ -2,8 +2,8 @@
 // Nothing here runs in a crawl.
 part of listing
 
-// A page that's right begins 0 names early.
-pub type SteadyReply = early(Size) | repeat | empty
+// A page that's right begins 0 names early. One that's repeated may be a copy of any earlier reply.
+pub type SteadyReply = early(Size) | repeat(Size) | empty
 
 // Lists a registry that holds `all` throughout, and fills each page as far as it can. Returns none
 // unless the list is called complete.
@@ -23,22 +23,27 @@ pub fn list_steady_registry(all: [Text], page_size: Size, replies: [SteadyReply]
     every name in names { all.has(name) }
   }
 
-  var listing = Listing.new(page_size), start = all.size
+  var listing = Listing.new(page_size), starts = List<Int>()
   for reply in replies {
-    invariant listing.page_size == page_size and 0 <= start <= all.size
+    invariant listing.page_size == page_size
     invariant has_no_gap(listing.names, all)
     invariant every name in listing.names { all.has(name) }
-    invariant start == all.size or listing.names.has(all[start]) or listing.dropped.has(all[start])
+    invariant every sent in starts {
+      0 <= sent <= all.size
+        and (sent == all.size or listing.names.has(all[sent]) or listing.dropped.has(all[sent]))
+    }
+
     invariant if listing.last_page_at is not none or listing.ends_shown > 0 {
       every name in all { listing.names.has(name) }
     }
 
     start = match reply {
       :early(shift) => (listing.offset - shift).clamp(0, all.size)
-      :repeat => start
+      :repeat(request) => starts.get(request) else all.size
       :empty => all.size
     }
 
+    starts.push(start)
     page = all[start..].first_items(page_size)
     if listing.add_page(page) is :complete { return listing.subjects() }
   }

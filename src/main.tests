@@ -50,7 +50,7 @@ FakeRegistry is Peers {
       ["GET", "subjects"] => {
         if edit @pager is some(pager) {
           (offset, limit) = (number_in(request, "offset"), number_in(request, "limit"))
-          listed = @subjects.keys()[if pager.requests < @newcomers_at { @newcomers } else { 0 }..]
+          listed = @subjects.keys()[if pager.sent.size < @newcomers_at { @newcomers } else { 0 }..]
           return FakeResponse { body: json.encode(pager.answer(listed, offset, limit)) }
         }
 

@@ -11,25 +11,26 @@ pub fn page_at(all: [Text], offset: Int, size: Int) -> List<Text> {
 pub type Reply =
   | right
   | repeat  // a copy of the reply before
+  | stale(Size)  // a copy of any earlier reply, counting from the first
   | empty
   | early(Int)  // begins this many names before the offset
   | cut(Int)    // has only this many of its names
 
 // Answers requests for pages by a script, and rightly once that runs out.
-pub data Pager { script: List<Reply>, requests: Size = 0, previous: List<Text> = [] }
+pub data Pager { script: List<Reply>, sent: List<List<Text>> = [] }
 
 pub fn Pager.answer(edit self, all: [Text], offset: Int, size: Int) -> List<Text> {
-  reply = @script.get(@requests) else :right
-  @previous = match reply {
-    :repeat if @requests > 0 => @previous
-    :right | :repeat => page_at(all, offset, size)
+  page = match @script.get(@sent.size) else :right {
+    :repeat if @sent.size > 0 => @sent[@sent.size - 1]
+    :stale(request) if @sent.size > 0 => @sent[request % @sent.size]
+    :right | :repeat | :stale(_) => page_at(all, offset, size)
     :empty => []
     :early(shift) => page_at(all, max(offset - shift, 0), size)
     :cut(kept) => page_at(all, offset, min(kept, size))
   }
 
-  @requests += 1
-  @previous
+  @sent.push(page)
+  page
 }
 
 // A script that goes round these replies for longer than any test lists.
