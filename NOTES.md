@@ -101,6 +101,11 @@
 ### Paging
 - The registry is expected to list subjects in a stable order. Each page is asked to overlap the one
   before, and the crawl steps back if it doesn't, so a deletion elsewhere can't hide a subject.
+- If so many subjects are added at the front that a page begins among them, the crawl steps back and
+  reads the list again from the top.
+- A page that has been seen before is only taken for a new top once offset 0 has been asked again,
+  after another page. The pages that follow it then have to lead to a known subject. So if those
+  have all been deleted, and pages overlap, the check may be reported as incomplete.
 - If every subject is deleted while the list is being read, the check is reported as incomplete,
   since that looks like a registry that has begun to send only empty pages.
 - A registry whose pages are all right costs at most four requests for pages that bring no new name.

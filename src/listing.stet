@@ -4,6 +4,11 @@
 // deleted. So each page is asked to begin with the last name of the one before. A page that begins
 // with a known name leaves no gap. Any other page is dropped, and the listing steps back.
 //
+// If offset 0 brings an unknown name, the list has a new top, and a new pass begins there. A page
+// that has been seen before may be a copy instead, though with an overlap the true first page comes
+// for other offsets too. So it's asked for again after another page. Even then, the list isn't
+// complete until the new pass has led to a name from the one before.
+//
 // Any reply may be empty, or a copy of the one before, so neither proves anything by itself. The
 // registry shows its end by a page that has room for more but nothing new, and then an empty one.
 // README.md says what can still fool that.
@@ -22,6 +27,9 @@ pub type Listing {
   page_size: Size,  // how many names each request asks for
   pub readonly offset: Size = 0,
   names: Set<Text> = Set(),
+  pass: Set<Text> = Set(),     // the names that have been kept since the list last had a new top
+  unmet: Set<Text> = Set(),    // an earlier pass's names, until this one has reached any of them
+  doubts_top: Bool = false,    // Offset 0 brought a page that may be a copy.
   dropped: Set<Text> = Set(),  // the first name of each page that was dropped
   previous: List<Text> = [],   // the latest reply, whether it was kept or not
   longest_page: Size = 0,
@@ -46,12 +54,9 @@ pub fn Listing.add_page(edit self, page: [Text]) -> Progress {
   @longest_page = max(@longest_page, page.size)
   match page.first() {
     none => @add_empty_page()
-    some(_) if @leaves_no_gap(page) => @keep(page)
-    some(first) => {
-      @dropped.add(first)
-      @forget_end()
-      @step_back()
-    }
+    some(_) if @is_top(page) => @keep_top(page)
+    some(first) if @pass.has(first) and not @doubts_top => @keep(page)
+    some(first) => @drop_page(first)
   }
 
   @previous = page
@@ -64,25 +69,44 @@ pub fn Listing.add_page(edit self, page: [Text]) -> Progress {
   if @idle_pages < max_idle_pages { :more } else { :stuck }
 }
 
-fn Listing.leaves_no_gap(self, page: [Text]) -> Bool {
-  if @names.has(page[0]) { return true }
+fn Listing.is_top(self, page: [Text]) -> Bool {
+  @offset == 0 and page != @previous and (@doubts_top or not @has_seen(page[0]))
+}
 
-  // The list may begin with a new name, but a copy of a page that was dropped isn't its beginning.
-  @offset == 0 and (not @dropped.has(page[0]) or page.any(name => @names.has(name)))
+fn Listing.has_seen(self, name: Str) -> Bool { @names.has(name) or @dropped.has(name) }
+
+fn Listing.keep_top(edit self, page: [Text]) {
+  if not @pass.has(page[0]) {
+    if @has_seen(page[0]) and @unmet.is_empty() { @unmet = @pass }
+    @pass.clear()
+  }
+
+  @doubts_top = false
+  @keep(page)
+}
+
+fn Listing.drop_page(edit self, first: Str) {
+  @dropped.add(first)
+  @forget_end()
+  if @offset > 0 { return @step_back() }
+  @doubts_top = true
+  @offset = @page_size
 }
 
 fn Listing.keep(edit self, page: [Text]) {
-  follows_kept_page = @previous.first() is some(first) and @names.has(first)
-  has_new_name = page.any(name => not @names.has(name))
+  follows_kept_page = @previous.first() is some(first) and @pass.has(first)
+  has_new_name = page.any(name => not @pass.has(name))
   if has_new_name { @forget_end() }
+  if page.any(name => @unmet.has(name)) { @unmet.clear() }
   @names.extend(page)
+  @pass.extend(page)
 
   looks_last = (page.size == 1 or not has_new_name) and @has_room(page)
   if looks_last and page != @previous { @last_page_at = @last_page_at else @offset }
 
   @offset += if looks_last {
     // Ask for what follows it. If this page should already have been empty, outrun the overlap.
-    page.size + if @offset >= @names.size { @idle_pages } else { 0 }
+    page.size + if @offset >= @pass.size { @idle_pages } else { 0 }
   } else if has_new_name or follows_kept_page {
     max(page.size - 1, 1)
   } else {
@@ -101,11 +125,12 @@ fn Listing.has_room(self, page: [Text]) -> Bool {
 }
 
 fn Listing.add_empty_page(edit self) {
-  if @last_page_at.take() is some(offset) {
+  offset = @last_page_at.take() else return @step_back()
+  if @unmet.is_empty() {
     @ends_shown += 1
     @offset = offset
   } else {
-    @step_back()
+    @offset = 0  // This pass may have begun with a copy.
   }
 }
 
@@ -116,8 +141,10 @@ fn Listing.forget_end(edit self) {
 
 // Overlaps and copies carry the offset past the known names, so the last of those is tried first.
 fn Listing.step_back(edit self) {
-  @offset = if @offset >= @names.size {
-    max(@offset - @page_size, max(@names.size - 1, 0))
+  @offset = if @doubts_top {
+    0
+  } else if @offset >= @pass.size {
+    max(@offset - @page_size, max(@pass.size - 1, 0))
   } else {
     max(@offset - max(@longest_page - 1, 1), 0)
   }

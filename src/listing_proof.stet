@@ -26,14 +26,29 @@ pub fn list_steady_registry(all: [Text], page_size: Size, replies: [SteadyReply]
   var listing = Listing.new(page_size), starts = List<Int>()
   for reply in replies {
     invariant listing.page_size == page_size
-    invariant has_no_gap(listing.names, all)
+    invariant has_no_gap(listing.pass, all)
+    invariant every name in listing.pass { listing.names.has(name) }
+    invariant has_all_before(listing.names, listing.unmet, all)
+    invariant if listing.unmet.is_empty() { has_all_before(listing.names, listing.pass, all) }
+    invariant if listing.pass.is_empty() {
+      listing.names.is_empty()
+        and listing.dropped.is_empty()
+        and listing.previous.is_empty()
+        and listing.offset == 0
+        and listing.last_page_at is none
+    }
+
     invariant every name in listing.names { all.has(name) }
     invariant every sent in starts {
       0 <= sent <= all.size
         and (sent == all.size or listing.names.has(all[sent]) or listing.dropped.has(all[sent]))
     }
 
-    invariant if listing.last_page_at is not none or listing.ends_shown > 0 {
+    invariant if listing.last_page_at is not none {
+      all.size > 0 and listing.pass.has(all[all.size - 1])
+    }
+
+    invariant if listing.ends_shown > 0 {
       every name in all { listing.names.has(name) }
     }
 
@@ -52,9 +67,20 @@ pub fn list_steady_registry(all: [Text], page_size: Size, replies: [SteadyReply]
 }
 
 spec fn has_no_gap(names: Set<Text>, all: [Text]) -> Bool {
+  every k in 0..all.size {
+    every j in 0..k {
+      every i in 0..j {
+        if names.has(all[i]) and names.has(all[k]) { names.has(all[j]) }
+      }
+    }
+  }
+}
+
+// `names` has every subject up to the last of `marks`.
+spec fn has_all_before(names: Set<Text>, marks: Set<Text>, all: [Text]) -> Bool {
   every i in 0..all.size {
-    every j in 0..i {
-      if names.has(all[i]) { names.has(all[j]) }
+    every j in 0..=i {
+      if marks.has(all[i]) { names.has(all[j]) }
     }
   }
 }

@@ -10,7 +10,7 @@ pub fn page_at(all: [Text], offset: Int, size: Int) -> List<Text> {
 
 pub type Reply =
   | right
-  | repeat  // a copy of the reply before
+  | repeat       // a copy of the reply before
   | stale(Size)  // a copy of any earlier reply, counting from the first
   | empty
   | early(Int)  // begins this many names before the offset
