@@ -23,6 +23,7 @@ shared type FakeRegistry {
   throttled: List<Int> = [],  // which requests get a 429, counting from 1
   repeated: List<Int> = [],   // which requests for a page get the last page again
   last_page: Text = "",
+  schema_type: Text? = none,  // JSON that's sent with every version
   pager: Pager? = none,  // gives pages of the size that's asked for, in place of `page`
   newcomers: Size = 0,  // how many of the first subjects the pager leaves out at first
   newcomers_at: Size = 0,  // and for how many pages
@@ -71,7 +72,9 @@ FakeRegistry is Peers {
         }
 
         schema = @subjects[subject][number - 1]
-        stored(number, schema, @references.get(schema) else "[]")
+        reply = stored(number, schema, @references.get(schema) else "[]")
+        kind = @schema_type else return reply
+        FakeResponse { ..reply, body: plus(reply.body, "schemaType", kind) }
       }
       else => FakeResponse { status: 404 }
     }
@@ -156,6 +159,15 @@ test "an unusable default breaks the direction whose reader has the field" {
       1 subject, 3 pairs: 1 compatible, 2 incompatible, 0 undecided.\n
       """
     expect run_crawl() == CommandResult { exit_code: 1, stdout }
+  })
+}
+
+test "a schema type of null means Avro" {
+  Peers.schema_type = "null"
+  with_registry([("users", [order(long), order(long)])], () => {
+    stdout = "users v1 -> v2: compatible\n"
+      + "1 subject, 1 pair: 1 compatible, 0 incompatible, 0 undecided.\n"
+    expect run_crawl() == CommandResult { stdout }
   })
 }
 
