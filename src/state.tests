@@ -454,6 +454,20 @@ test "a change in just the newest version's type or references has the others fe
   })
 }
 
+test "a member that isn't needed means the same whether it's null, left out or its default" {
+  var body = json.object().int("version", 3).text("schema", order(int).schema).finish()
+  for (name, default) in [("schemaType", `"AVRO"`), ("references", "[]"), ("id", "7")] {
+    value = each("", "null", default)
+    if not value.is_empty() { body = schemas.plus(body, name, value) }
+  }
+
+  with_usual_registry(() => {
+    expect run_crawl() == usual_result
+    Peers.odd_replies["subjects/orders/versions/3"] = FakeResponse { body }
+    expect run_fetching(newest_versions) == usual_result
+  })
+}
+
 test "if the newest saved version is gone or can't be fetched, the others are fetched" {
   (reply, line) = each(
     (gone, "users v1 -> v2: compatible"),
