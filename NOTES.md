@@ -67,6 +67,7 @@
   version gets 40402. Any other missing reference makes its pairs `UNDECIDED`.
 - A version that can't be fetched, or isn't valid Avro, makes both of its pairs `UNDECIDED`. That
   includes Protobuf and JSON Schema, and JSON nested more than 10,000 levels deep.
+- A `schemaType` that's missing or null means Avro.
 - A listed subject has at least one version, so an empty list of them is asked for again after a
   second. After the third empty list the subject is `NOT CHECKED`, and the crawl goes on.
 - A subject with one version has no pair, and its schema isn't fetched. It's only counted in the

@@ -5,7 +5,7 @@ import ./known_versions { KnownVersions }
 import ./layouts { Layout }
 import ./requests { Answer, Sender, max_attempts }
 import ./stopped { Stopped }
-import ./stored_schema { Reference, StoredSchema, VersionNumber }
+import ./stored_schema { Reference, SentSchema, StoredSchema, VersionNumber }
 
 pub const page_size = 100
 
@@ -188,12 +188,11 @@ fn Registry.stored_schema(
     last Sender.get returned :missing(said) and said == what
   }
 
-  answer = @get<StoredSchema>("/subjects/{subject}/versions/{number}", attempts)
-  if answer is :found(stored) and stored.version != number {
-    fail Unreadable { reason: "the registry sent version {stored.version} instead" }
+  match take @get<SentSchema>("/subjects/{subject}/versions/{number}", attempts) {
+    :found(sent) if sent.version == number => :found(sent.into_stored())
+    :found(sent) => fail Unreadable { reason: "the registry sent version {sent.version} instead" }
+    :missing(what) => :missing(what)
   }
-
-  answer
 }
 
 fn check_is_avro(stored: StoredSchema) {

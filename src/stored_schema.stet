@@ -1,4 +1,4 @@
-// One version of a subject, as the registry sends it.
+// One version of a subject, as the registry sends it and as it's saved.
 import json { Json, RawJson }
 
 // In a path, -1 would mean the latest version.
@@ -11,7 +11,20 @@ pub data StoredSchema {
   references: List<Reference> = [],
 }
 
-pub StoredSchema is Json { casing = :camel }
+// A registry may send a null for a type, or leave it out.
+pub data SentSchema {
+  version: VersionNumber,
+  schema: Text,
+  schema_type: Text?,
+  references: List<Reference> = [],
+}
+
+pub SentSchema is Json { casing = :camel }
+
+pub fn SentSchema.into_stored(take self) -> StoredSchema {
+  SentSchema { version, schema, schema_type, references } = take self
+  StoredSchema { version, schema, schema_type: schema_type else "AVRO", references }
+}
 
 // Another subject's version, which defines types that a schema uses by name. `name` is only
 // compared with the one that was saved, so it may be anything.
