@@ -171,6 +171,17 @@ test "a schema type of null means Avro" {
   })
 }
 
+test "the summary's numbers are plain digits" {
+  Peers.schema_type = "null"
+  Peers.pager = Pager { script: [] }
+  with_registry(pages.names(1000).map(name => (name, [order(long), order(long)])), () => {
+    run = run_crawl()
+    expect run.exit_code == 0
+    expect run.stdout.lines().last()
+      == "1000 subjects, 1000 pairs: 1000 compatible, 0 incompatible, 0 undecided."
+  })
+}
+
 test "each pair is reported once, wherever a page repeats or a pause falls" {
   names: [Text] = ["a", "b", "c", "d", "e"]
   expected = names.map(name => "{name} v1 -> v2: compatible")
@@ -254,12 +265,11 @@ fn compatible_lines(count: Int) -> List<Text> {
 }
 
 fn expect_whole_report(count: Int, script: [Reply]) {
-  total = count.with_commas()
   ending: List<Text> = [
     "s{count - 1} v1 -> v2: INCOMPATIBLE backward and forward",
     "  backward: (top level): written as int, but read as string",
     "  forward: (top level): written as string, but read as int",
-    "{total} subjects, {total} pairs: {count - 1} compatible, 1 incompatible, 0 undecided.",
+    "{count} subjects, {count} pairs: {count - 1} compatible, 1 incompatible, 0 undecided.",
   ]
   expect_crawl(count, script, 1, compatible_lines(count - 1) + ending)
 }
