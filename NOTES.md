@@ -75,7 +75,8 @@
 - With `--last N`, the newest pairs are those with the highest version numbers. A version that turns
   out to be deleted is replaced by the next older one, and an unreadable one isn't. No request is
   spent on checking an older pair, but a reference is followed however old it is.
-- N can be at most 2^63 - 1. The summary gives it in plain digits, even if no pair was left out.
+- N can be at most 2^63 - 1. The summary gives it even if no pair was left out.
+- All of the summary's numbers are plain digits.
 
 ### Requests
 - `--limit` is required, since the registry doesn't tell its limit. Others who use the key aren't

@@ -106,13 +106,16 @@ pub fn Report.add_gap(edit self, gap: Gap, reason: Str) -> Text {
 }
 
 pub fn Report.summary(self, max_pairs: PairCount?) -> Text {
-  subjects = @subjects.with_noun("subject", "subjects")
-  pairs = (@compatible + @incompatible + @undecided).with_noun("pair", "pairs")
+  subjects = counted(@subjects, "subject")
+  pairs = counted(@compatible + @incompatible + @undecided, "pair")
   counts = "{@compatible} compatible, {@incompatible} incompatible, {@undecided} undecided"
   scope = if max_pairs is some(count) { " Limited by --last {count}." } else { "" }
   warning = if @exit_code() is :incomplete { " The check is INCOMPLETE." } else { "" }
   line("{subjects}, {pairs}: {counts}.{scope}{warning}")
 }
+
+// `with_noun` would put commas in the number.
+fn counted(count: Int, noun: Str) -> Text { "{count} {noun}{if count == 1 { "" } else { "s" }}" }
 
 pub fn Report.exit_code(self) -> ExitCode {
   // **It's 3 if anything is undecided or unchecked, or else 1 if any pair is incompatible.**
