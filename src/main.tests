@@ -224,6 +224,18 @@ test "nothing is sent without a valid limit and address" {
   })
 }
 
+const unsafe_key = CommandResult {
+  exit_code: 2,
+  stderr: "schema-crawl: REGISTRY_KEY: can't be sent over plain http to another machine, "
+    + "so REGISTRY_URL has to begin with https://\n",
+}
+
+test "a key for a remote http address is refused in plain words" {
+  with_registry([], () => {
+    expect run_command("REGISTRY_URL=http://registry.example --limit 3") == unsafe_key
+  })
+}
+
 test "a key is optional, and an address isn't" {
   Peers.subjects["lone"] = [int]
   scenarios.run(main, autostart: false, () => {
@@ -624,6 +636,16 @@ test "a subject's name can't send a request to another path" {
     run = run_crawl()
     expect run.exit_code == 3 and run.stdout.starts_with("NOT CHECKED: subject ")
     expect since.outgoing_calls("GET").all(call => call.contains("/subjects?"))
+  })
+}
+
+const bad_name = "its name can't be used in a URL, since it's empty or would lead to another path"
+
+test "a name that can't be asked for is said to be so in plain words" {
+  with_registry([("./common.avsc", [int, int])], () => {
+    run = run_crawl()
+    expect run.exit_code == 3
+    expect run.stdout.lines()[0] == "NOT CHECKED: subject ./common.avsc: {bad_name}"
   })
 }
 
