@@ -236,6 +236,12 @@ test "a key for a remote http address is refused in plain words" {
   })
 }
 
+test "however a key would reach another machine in the clear, it's refused in the same words" {
+  user = each("", "REGISTRY_USER=ann")
+  url = each("HTTP://registry.example:8081/eu", "http://10.0.0.1", "http://localhost.example")
+  with_registry([], () => expect run_command("{user} REGISTRY_URL={url} --limit 3") == unsafe_key)
+}
+
 test "a key is optional, and an address isn't" {
   Peers.subjects["lone"] = [int]
   scenarios.run(main, autostart: false, () => {
@@ -646,6 +652,19 @@ test "a name that can't be asked for is said to be so in plain words" {
     run = run_crawl()
     expect run.exit_code == 3
     expect run.stdout.lines()[0] == "NOT CHECKED: subject ./common.avsc: {bad_name}"
+  })
+}
+
+test "whatever a subject or a reference is named, it's checked or the reason is plain" {
+  pieces: [Text] = ["", "a", ".", "..", "%2e", "..;", "\u{0}"]
+  name = pieces[each(0..pieces.size)] + each("", "/a", "\\a", "/..")
+  schema = order(long)
+  Peers.references[schema] = references_to([(name, 1)])
+  with_registry([(name, [int]), ("orders", [schema, order(int)])], () => {
+    run = run_crawl()
+    reasons = run.stdout.lines().filter(line => line.starts_with("NOT") or line.starts_with("  v"))
+    expect reasons.all(line => line.ends_with(": {bad_name}")) and run.stderr == ""
+    expect (run.exit_code, reasons.size) is (1, 0) | (3, 2)
   })
 }
 
