@@ -70,11 +70,21 @@ fn configured_state(option: cli.File?, site: web.Site) -> State? {
 }
 
 fn configured_key(url: Url) -> web.Auth? {
-  if settings.text("REGISTRY_USER") is some(user) {
-    return web.basic_from_env(user, "REGISTRY_KEY", url)
-  }
+  user = settings.text("REGISTRY_USER")
+  if user is none and not settings.has("REGISTRY_KEY") { return none }
+  check_is_safe_for_key(url)
+  name = user else return web.bearer_from_env("REGISTRY_KEY", url)
+  web.basic_from_env(name, "REGISTRY_KEY", url)
+}
 
-  if settings.has("REGISTRY_KEY") { web.bearer_from_env("REGISTRY_KEY", url) } else { none }
+// The library would refuse it too, but with advice for a programmer.
+fn check_is_safe_for_key(url: Url) {
+  _ = web.origin_for_secrets(url) catch _ {
+    fail settings.invalid(
+      "REGISTRY_KEY",
+      "can't be sent over plain http to another machine, so REGISTRY_URL has to begin with https://",
+    )
+  }
 }
 
 fn main() -> u8 {

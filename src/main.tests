@@ -237,7 +237,7 @@ test "a key for a remote http address is refused in plain words" {
 }
 
 test "however a key would reach another machine in the clear, it's refused in the same words" {
-  user = each("", "REGISTRY_USER=ann")
+  user = each("", "REGISTRY_USER=ann", "REGISTRY_USER=ann REGISTRY_KEY=")
   url = each("HTTP://registry.example:8081/eu", "http://10.0.0.1", "http://localhost.example")
   with_registry([], () => expect run_command("{user} REGISTRY_URL={url} --limit 3") == unsafe_key)
 }

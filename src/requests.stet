@@ -256,6 +256,8 @@ fn missing_in(response: web.Response) -> Missing? {
 fn summary(sent: web.SendResult) -> Text {
   match sent {
     :response(response) => "the registry answered with status {response.status}"
+    // The address and the key were checked at the start, which leaves only the subject.
+    :invalid(_) => "its name can't be used in a URL, since it's empty or would lead to another path"
     else => "the request failed: {sent.describe()}"
   }
 }
