@@ -145,17 +145,22 @@ test "only the registry's own 404 means that something doesn't exist" {
 
 const six_hundred_a_minute = WindowLimit { n: 600, per: 1m }
 
+// By default some writes are held up on their way, which no sender can see or make up for.
+fn steady_the_network() { fake_net.Network.set_faults(fake_net.no_faults) }
+
 test "a connection that opens slowly doesn't bring its first two requests together" {
+  steady_the_network()
   script = List.filled_by(15, i => {
     if i % 3 == 2 { closing_reply(200, 0) } else { reply(200, after_ms: 0) }
   })
 
-  for gap in run(script, 15, six_hundred_a_minute, opening_ms: [150]).gaps { expect gap >= 90ms }
+  for gap in run(script, 15, six_hundred_a_minute, opening_ms: [150]).gaps { expect gap >= 100ms }
 }
 
 test "slow replies don't widen the gaps, even if each has its own connection" {
+  steady_the_network()
   script = List.filled(15, each(reply(200, after_ms: 50), closing_reply(200, 50)))
-  for gap in run(script, 15, six_hundred_a_minute).gaps { expect gap < 110ms }
+  for gap in run(script, 15, six_hundred_a_minute).gaps { expect gap == 100ms }
 }
 
 type DelayMs = Int where 0 <= it <= 3000
@@ -176,11 +181,12 @@ fn Exchange.steps(self) -> List<Step> {
 
 fn Exchange.is_retried(self) -> Bool { @ending is :kept_open(500) | :closed(500) | :lost }
 
+// The pool keeps an idle connection through any retry's wait, so only the registry closes one.
 test "requests arrive evenly spaced and no later than they must, however slow each part is" (
   exchanges: Exchanges,
-) {
+) with Http = client.new_pool(idle_timeout: 1h, quiet: true) {
+  steady_the_network()
   spacing = 2s
-  jitter = 10ms  // of the simulated network
   all = exchanges + [Exchange { opening_ms: 0, reply_ms: 0, ending: :closed(200) }]
   new_connections =
     List.filled_by(all.size, i => i).filter(i => i == 0 or all[i - 1].ending is not :kept_open(_))
@@ -192,10 +198,10 @@ test "requests arrive evenly spaced and no later than they must, however slow ea
   )
 
   for i, gap in seen.gaps {
-    expect gap >= spacing - jitter
+    expect gap >= spacing
     if all[i].is_retried() { continue }
     opening = if new_connections.has(i + 1) { all[i + 1].opening_ms * 1ms } else { 0s }
-    expect gap <= max(spacing, all[i].reply_ms * 1ms) + opening + jitter
+    expect gap <= max(spacing, all[i].reply_ms * 1ms) + opening
   }
 }
 
