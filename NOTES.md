@@ -1,36 +1,27 @@
 # Notes
 
-## Open questions
-- **Should a crawl pass if every subject that it listed is then said to be deleted?** For now it
-  prints `0 subjects` and exits with 0, since it did list some, and a deleted subject mustn't count
-  toward the exit code. But a gateway that answers 40401 for every subject would look the same.
-
 ## Rules that must always hold
 1. A layout is backward and forward compatible with itself.
 2. A type change is accepted only along an allowed widening, and never in reverse.
-3. Each adjacent pair of versions is in the report exactly once, even when pages overlap or repeat.
-   With `--last N`, that goes for each of a subject's N newest pairs, and no older pair is in it.
-4. No request is sent during a pause that the registry asked for. A reply with a Retry-After is
-   never followed by a request before the wait that the rules below give it.
-5. Requests never reach the registry faster than its limit.
-6. A crawl that couldn't check something, listed no subject, or may have missed some, says so, and
-   never exits with 0.
-7. A few repeated or empty pages, or pages that overlap by varying amounts, change neither the
-   report nor the exit code. That holds within the limits that README.md gives for the list's end.
-8. The crawler never asks for pages without end, unless new names keep coming.
-9. A listed subject whose versions were never seen is `NOT CHECKED`, unless the registry said that
-   it was deleted.
-10. A field that only the reader has passes only if its default is usable at every depth.
-11. On a registry that works, a run with `--state` gives the same report and exit code as one
+3. A field that only the reader has passes only if its default is usable at every depth.
+4. Each adjacent pair of versions is in the report exactly once. With `--last N`, that goes for each
+   of a subject's N newest pairs, and no older pair is in it.
+5. A few repeated or empty pages, or pages that overlap by varying amounts, change neither the
+   report nor the exit code, within README.md's limits.
+6. The crawler never asks for pages without end, unless new names keep coming.
+7. A crawl never exits with 0 if it listed no subject, may have missed some, or couldn't check
+   something, such as a listed subject whose versions it never saw. Its report says what's missing.
+8. A subject that the registry says is deleted while it's being checked isn't in the report, its
+   counts or the exit code. That holds even if it leaves no subject at all, and so exit code 0.
+9. No request is sent during a pause that the registry asked for.
+10. Requests never reach the registry faster than its limit. Nor does a connection that opens slowly
+    bring two of them closer together than the limit's even spacing.
+11. Runs that share a folder keep to the registry's pauses and its limit as if they were one run.
+12. On a registry that works, a run with `--state` gives the same report and exit code as one
     without, however earlier runs ended. The only exception is an older version that was replaced
     while the newest saved one stayed the same.
-12. Runs that share a folder keep to the registry's pauses and its limit as if they were one run.
 13. Saved data that's been damaged is never used, and the key is never saved.
 14. A run that's refused its folder sends nothing, and leaves what's saved as it was.
-15. A subject that the registry said was deleted while it was being checked isn't in the report, its
-    counts or the exit code.
-16. Opening a connection slowly never brings two requests closer together than the limit's even
-    spacing.
 
 ## Other rules
 ### Compatibility
@@ -106,10 +97,10 @@
 - If so many subjects are added at the front that a page begins among them, the crawl steps back and
   reads the list again from the top.
 - A page that has been seen before is only taken for a new top once offset 0 has been asked again,
-  after another page. The pages that follow it then have to lead to a known subject. So if those
-  have all been deleted, and pages overlap, the check may be reported as incomplete.
-- If every subject is deleted while the list is being read, the check is reported as incomplete,
-  since that looks like a registry that has begun to send only empty pages.
+  after another page. The pages that follow it then have to lead to a known subject.
+- If every subject that has been seen is deleted while the list is being read, the crawl may exit
+  with 3, whether or not pages overlap. That looks like a registry that sends only copies or empty
+  pages.
 - A registry whose pages are all right costs at most four requests for pages that bring no new name.
 - A registry may send fewer names than the 100 that are asked for, so a page has room for more only
   if it's shorter than an earlier one, or holds every name seen and was asked to begin at the last
