@@ -16,11 +16,17 @@ pub type Reply =
   | early(Int)  // begins this many names before the offset
   | cut(Int)    // has only this many of its names
 
-// Answers requests for pages by a script, and rightly once that runs out.
-pub data Pager { script: List<Reply>, sent: List<List<Text>> = [] }
+// Answers requests for pages by a script, and in the usual way once that runs out.
+pub data Pager {
+  script: List<Reply> = [],
+  usual: Reply = :right,
+  max_size: Int? = none,  // of a page, however many names are asked for
+  sent: List<List<Text>> = [],
+}
 
-pub fn Pager.answer(edit self, all: [Text], offset: Int, size: Int) -> List<Text> {
-  page = match @script.get(@sent.size) else :right {
+pub fn Pager.answer(edit self, all: [Text], offset: Int, asked: Int) -> List<Text> {
+  size = min(asked, @max_size else asked)
+  page = match @script.get(@sent.size) else @usual {
     :repeat if @sent.size > 0 => @sent[@sent.size - 1]
     :stale(request) if @sent.size > 0 => @sent[request % @sent.size]
     :right | :repeat | :stale(_) => page_at(all, offset, size)
