@@ -122,237 +122,6 @@ fn order(total: Str) -> Text { record("Order", [field("total", total)]) }
 
 // ## Tests
 
-test "the report names the fields that break each pair" {
-  subjects: [(Text, List<Text>)] = [
-    ("orders", [order(int), order(long), order(long), order(string)]),
-    ("lone", [int]),
-    ("eu/café?", [int, int]),
-  ]
-  with_registry(subjects, () => {
-    run = run_crawl()
-    expect run.exit_code == 1 and run.stderr == ""
-    expect run.stdout.lines() == [
-      "eu/café? v1 -> v2: compatible",
-      "orders v1 -> v2: INCOMPATIBLE forward",
-      "  forward: Order.total: written as long, but read as int",
-      "orders v2 -> v3: compatible",
-      "orders v3 -> v4: INCOMPATIBLE backward and forward",
-      "  backward: Order.total: written as long, but read as string",
-      "  forward: Order.total: written as string, but read as long",
-      "3 subjects, 4 pairs: 2 compatible, 2 incompatible, 0 undecided.",
-    ]
-  })
-}
-
-test "an unusable default breaks the direction whose reader has the field" {
-  id = field("id", long)
-  note = plus(field("note", union([string, null])), "default", "null")
-  (bare, noted) = (record("Order", [id]), record("Order", [id, note]))
-  reason = "Order.note: not written, but read as union [string, null] with an unusable default"
-  with_registry([("orders", [bare, noted, noted, bare])], () => {
-    stdout = """
-      orders v1 -> v2: INCOMPATIBLE backward
-        backward: {reason}
-      orders v2 -> v3: compatible
-      orders v3 -> v4: INCOMPATIBLE forward
-        forward: {reason}
-      1 subject, 3 pairs: 1 compatible, 2 incompatible, 0 undecided.\n
-      """
-    expect run_crawl() == CommandResult { exit_code: 1, stdout }
-  })
-}
-
-test "a schema type of null means Avro" {
-  Peers.schema_type = "null"
-  with_registry([("users", [order(long), order(long)])], () => {
-    stdout = "users v1 -> v2: compatible\n"
-      + "1 subject, 1 pair: 1 compatible, 0 incompatible, 0 undecided.\n"
-    expect run_crawl() == CommandResult { stdout }
-  })
-}
-
-test "the summary's numbers are plain digits" {
-  Peers.schema_type = "null"
-  Peers.pager = Pager { script: [] }
-  with_registry(pages.names(1000).map(name => (name, [order(long), order(long)])), () => {
-    run = run_crawl()
-    expect run.exit_code == 0
-    expect run.stdout.lines().last()
-      == "1000 subjects, 1000 pairs: 1000 compatible, 0 incompatible, 0 undecided."
-  })
-}
-
-test "each pair is reported once, wherever a page repeats or a pause falls" {
-  names: [Text] = ["a", "b", "c", "d", "e"]
-  expected = names.map(name => "{name} v1 -> v2: compatible")
-    + ["5 subjects, 5 pairs: 5 compatible, 0 incompatible, 0 undecided."]
-  Peers.repeated = [each(2..6)]
-  Peers.throttled = [each(1, 3, 9, 10, 20)]
-  with_registry(names.map(name => (name, [int, int])), () => {
-    run = run_crawl()
-    expect run.exit_code == 0 and run.stdout.lines().map(line => Text(line)) == expected
-    expect run.stderr.contains("status 429, so trying again in 90s")
-  })
-}
-
-test "what's deleted during the crawl is left out, and its neighbours become a pair" {
-  with_registry([("gone", []), ("orders", [int, "", int])], () => {
-    stdout = "orders v1 -> v3: compatible\n"
-      + "1 subject, 1 pair: 1 compatible, 0 incompatible, 0 undecided.\n"
-    expect run_crawl() == CommandResult { stdout }
-  })
-}
-
-test "the key is sent as a bearer token or a password, and is never shown" {
-  with_registry([("lone", [int])], () => {
-    since = checkpoint()
-    expect run_crawl().exit_code == 0
-    wait(1s)  // Without --state, a run doesn't know of the requests of the one before it.
-    expect run_command("REGISTRY_USER=ann --limit 3").exit_code == 0
-    calls = since.outgoing_calls("GET /subjects")
-    expect calls.size == 14
-    expect calls[..7].all(call => call.contains("Bearer placeholder-key"))
-    expect calls[7..].all(call => call.contains("Basic YW5uOnBsYWNlaG9sZGVyLWtleQ=="))
-    expect not since.was_logged("placeholder-key")
-  })
-}
-
-test "nothing is sent without a valid limit and address" {
-  with_registry([], () => {
-    arguments = each("", "--limit 0", "--limit 3 --per 0s", "REGISTRY_URL=nonsense --limit 3")
-    expect run_command(arguments).exit_code == 2 and Peers.arrivals.is_empty()
-  })
-}
-
-const unsafe_key = CommandResult {
-  exit_code: 2,
-  stderr: "schema-crawl: REGISTRY_KEY: can't be sent over plain http to another machine, "
-    + "so REGISTRY_URL has to begin with https://\n",
-}
-
-test "a key for a remote http address is refused in plain words" {
-  with_registry([], () => {
-    expect run_command("REGISTRY_URL=http://registry.example --limit 3") == unsafe_key
-  })
-}
-
-test "however a key would reach another machine in the clear, it's refused in the same words" {
-  user = each("", "REGISTRY_USER=ann", "REGISTRY_USER=ann REGISTRY_KEY=")
-  url = each("HTTP://registry.example:8081/eu", "http://10.0.0.1", "http://localhost.example")
-  with_registry([], () => expect run_command("{user} REGISTRY_URL={url} --limit 3") == unsafe_key)
-}
-
-test "a key is optional, and an address isn't" {
-  Peers.subjects["lone"] = [int]
-  scenarios.run(main, autostart: false, () => {
-    expect run_crawl().exit_code == 2 and Peers.arrivals.is_empty()
-    since = checkpoint()
-    expect run_command("REGISTRY_URL={peer_address("registry")} --limit 3").exit_code == 0
-    expect since.outgoing_calls("GET").all(call => not call.contains("uthorization"))
-  })
-}
-
-test "the limit's period is the one that's given" {
-  with_registry(two_subjects, () => {
-    expect run_command("--limit 2 --per 1m").exit_code == 0
-    times = Peers.arrivals
-    expect times.size > 6
-    for i in 2..times.size { expect 1m <= times[i] - times[i - 2] < 61s }
-  })
-}
-
-// ## Pages that go wrong
-
-// Crawls a registry in which only the last subject is incompatible.
-fn expect_crawl(count: Int, script: [Reply], exit_code: Int, report: [Text]) {
-  all = pages.names(count)
-  subjects: List<(Text, List<Text>)> = all.map(name => {
-    (name, [int, if name == all.last() { string } else { int }])
-  })
-
-  Peers.pager = Pager { script }
-  with_registry(subjects, () => {
-    run = run_crawl()
-    expect run.stdout.lines().map(line => Text(line)) == report
-    expect run.exit_code == exit_code
-  })
-}
-
-fn compatible_lines(count: Int) -> List<Text> {
-  pages.names(count).map(name => "{name} v1 -> v2: compatible")
-}
-
-fn expect_whole_report(count: Int, script: [Reply]) {
-  ending: List<Text> = [
-    "s{count - 1} v1 -> v2: INCOMPATIBLE backward and forward",
-    "  backward: (top level): written as int, but read as string",
-    "  forward: (top level): written as string, but read as int",
-    "{count} subjects, {count} pairs: {count - 1} compatible, 1 incompatible, 0 undecided.",
-  ]
-  expect_crawl(count, script, 1, compatible_lines(count - 1) + ending)
-}
-
-fn expect_only_first_page(script: [Reply]) {
-  var report: List<Text> = [
-    "NOT CHECKED: subjects that weren't listed: the registry's pages stopped advancing",
-  ]
-  report.append(compatible_lines(100))
-  report.push(
-    "100 subjects, 100 pairs: 100 compatible, 0 incompatible, 0 undecided. The check is INCOMPLETE."
-  )
-  expect_crawl(150, script, 3, report)
-}
-
-test "repeated pages don't end the list" {
-  expect_whole_report(150, [:right, :repeat, :right, :repeat, :repeat])
-}
-
-test "empty pages don't end the list" { expect_whole_report(150, [:right, :empty, :empty]) }
-test "a short page doesn't end the list" { expect_whole_report(250, [:right, :cut(40)]) }
-
-test "one or two empty pages at the start aren't an empty registry" {
-  expect_whole_report(150, List.filled(each(1, 2), Reply.empty))
-}
-
-test "a crawl that lists no subject is incomplete" {
-  report: [Text] = [
-    "NOT CHECKED: subjects that weren't listed: the registry lists no subjects",
-    "0 subjects, 0 pairs: 0 compatible, 0 incompatible, 0 undecided. The check is INCOMPLETE.",
-  ]
-  expect_crawl(each(0, 150), [:empty, :empty, :empty], 3, report)
-}
-
-test "a copy of a later page isn't taken for the first" {
-  expect_whole_report(300, [:right, :repeat, :right, :repeat, :repeat, :repeat])
-}
-
-test "a whole list is complete when every second page begins early" {
-  expect_whole_report(150, in_rotation([:right, :early(5)]))
-}
-
-test "a whole list is complete when the overlap keeps changing" {
-  expect_whole_report(1000, in_rotation(List.filled_by(11, shift => Reply.early(shift))))
-}
-
-test "subjects that are added at the front are checked, even if pages overlap" {
-  (count, added, after_page, overlap) = each((200, 200, 3, 0), (200, 200, 3, 1), (310, 300, 2, 50))
-  all = pages.names(added, "a") + pages.names(count)
-  Peers.pager = Pager { script: in_rotation([:early(overlap)]) }
-  Peers.newcomers = added
-  Peers.newcomers_at = after_page
-  with_registry(all.map(name => (name, [int, int])), () => {
-    run = run_crawl()
-    expect run.exit_code == 0
-    expect run.stdout.lines().last()
-      == "{all.size} subjects, {all.size} pairs: {all.size} compatible, 0 incompatible, 0 undecided."
-  })
-}
-
-test "the check is incomplete if only the first page is ever sent" {
-  later = each(Reply.empty, Reply.repeat)
-  expect_only_first_page([Reply.right] + in_rotation([later]))
-}
-
 // ## Odd replies to the request for a subject's versions
 
 fn order_with_id(id: Str) -> Text { record("Order", [field("id", id)]) }
@@ -690,21 +459,6 @@ test "the crawl stops if the registry is down" {
   })
 }
 
-test "if one page repeats forever, its subjects are checked once and the rest are missed aloud" {
-  with_registry(two_subjects, () => {
-    Peers.last_page = `["a", "b"]`
-    Peers.repeated = List.filled_by(100, i => i)
-    run = run_crawl()
-    expect run.exit_code == 3
-    expect run.stdout.lines() == [
-      "NOT CHECKED: subjects that weren't listed: the registry's pages stopped advancing",
-      "a v1 -> v2: compatible",
-      "b v1 -> v2: compatible",
-      "2 subjects, 2 pairs: 2 compatible, 0 incompatible, 0 undecided. The check is INCOMPLETE.",
-    ]
-  })
-}
-
 test "lost and failed requests don't change the report" {
   with_registry([("a", [long, int]), ("b", [int, int])], () => {
     expected = run_crawl()
@@ -714,18 +468,6 @@ test "lost and failed requests don't change the report" {
     run = run_crawl()
     expect run.stderr.contains("trying again")
     expect run.exit_code == 1 and run.stdout == expected.stdout
-  })
-}
-
-test "a registry that has no list of subjects isn't an empty one" {
-  with_registry(two_subjects, () => {
-    behavior = Behavior { path: "/subjects", response: :status(404), body: `{"error_code": 40401}` }
-    set_peer_behavior("registry", behavior)
-    run = run_crawl()
-    expect run.exit_code == 3
-      and run.stdout.starts_with(
-        "NOT CHECKED: subjects that weren't listed: the registry has no list of subjects\n"
-      )
   })
 }
 

@@ -5,7 +5,7 @@ import server/scenarios {
 }
 import ../main
 import ../pages { Pager }
-import ../schemas { field, long, record }
+import ../schemas { field, int, long, record }
 
 with scenarios, Peers = FakeRegistry {}
 
@@ -24,6 +24,8 @@ pub fn order(id: Str) -> Version { Version { schema: record("Order", [field("id"
 pub fn bare(schema: Str) -> Version { Version { schema } }
 
 pub const two_equal_orders: List<Version> = [order(long), order(long)]
+pub const two_ints: List<Version> = [bare(int), bare(int)]
+pub const two_subjects: List<(Text, List<Version>)> = [("a", two_ints), ("b", two_ints)]
 
 pub fn numbered(versions: [Version]) -> Map<Int, Version> {
   Map.of_pairs(List.filled_by(versions.size, i => (i + 1, versions[i])))
