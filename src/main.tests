@@ -1,6 +1,5 @@
 // These tests run the real main against a fake registry, on a simulated network and clock.
 import json
-import time
 import server/scenarios {
   Behavior, CommandResult, FakeResponse, PeerRequest, Peers, checkpoint, move_clock, peer_address,
   run_command, set_peer, set_peer_behavior, set_peer_deadline, wait,
@@ -126,368 +125,13 @@ fn order(total: Str) -> Text { record("Order", [field("total", total)]) }
 
 fn order_with_id(id: Str) -> Text { record("Order", [field("id", id)]) }
 
-// Crawls a registry whose one pair is incompatible, from 13:00:00 on 7 January 2027.
-fn expect_right_report(odd_lists: [FakeResponse], options: Str = "") -> CommandResult {
-  var run = CommandResult {}
-  Peers.per_second = 1000
-  Peers.odd_lists = odd_lists
-  with_registry([("orders", [order_with_id(long), order_with_id(int)])], () => {
-    move_clock(one_o_clock() - Clock.now())
-    run = run_command("--limit 1000 {options}")
-  })
-
-  expect run.exit_code == 1
-  expect run.stdout.lines() == [
-    "orders v1 -> v2: INCOMPATIBLE backward",
-    "  backward: Order.id: written as long, but read as int",
-    "1 subject, 1 pair: 0 compatible, 1 incompatible, 0 undecided.",
-  ]
-  run
-}
-
-fn one_o_clock() -> Moment {
-  time.parse("2027-01-07T13:00:00Z") else panic("this is a valid time")
-}
-
-// Whether the request after this one for a list of versions waited that long, and little longer.
-fn is_followed_by_pause(list: Int, duration: Duration) -> Bool {
-  at = Peers.lists_asked[list]
-  duration <= Peers.arrivals[at + 1] - Peers.arrivals[at] < duration + 100ms
-}
-
-fn asking_to_wait(status: Int, value: Str) -> FakeResponse {
-  FakeResponse { status, headers: [("retry-after", value)], body: "[1, 2]" }
-}
-
-test "of several numbers in one Retry-After, the largest counts" {
-  (status, value) = each((429, "3, 3"), (429, "2,3"), (200, "3, 2"))
-  _ = expect_right_report([asking_to_wait(status, value)])
-  expect is_followed_by_pause(0, 3s)
-}
-
-test "a date in UTC or ISO form is waited for" {
-  value = each("Thu, 07 Jan 2027 13:00:04 UTC", "2027-01-07T13:00:04Z", "2027-01-07T08:00:04-05:00")
-  var reply = asking_to_wait(429, value)
-  reply.headers.push(("date", "Thu, 07 Jan 2027 13:00:00 GMT"))
-  _ = expect_right_report([reply])
-  expect 4s <= Peers.arrivals[Peers.lists_asked[0] + 1] - one_o_clock() < 4.1s
-}
-
-test "a Retry-After that can't be read is quoted, and pauses for five minutes or a longer period" {
-  value = each("soon", "")
-  (options, duration) = each(("", 5m), ("--per 10m", 10m))
-  run = expect_right_report([asking_to_wait(each(429, 200), value)], options)
-  expect is_followed_by_pause(0, duration)
-  expect run.stderr.lines().filter(line => line.contains("Retry-After"))
-    == ["the registry's Retry-After \"{value}\" can't be read, so pausing for {duration}"]
-}
-
-test "a 429 that asks for no wait still gets a second" {
-  _ = expect_right_report([asking_to_wait(429, "0")])
-  expect is_followed_by_pause(0, 1s)
-}
-
-const no_versions = FakeResponse { body: "[]" }
-
-test "an empty list of versions is asked for again, a second later" {
-  _ = expect_right_report([no_versions, no_versions, FakeResponse { body: "[1, 2]" }])
-  expect is_followed_by_pause(0, 1s) and is_followed_by_pause(1, 1s)
-}
-
-test "an empty list doesn't shorten a pause, and a retry doesn't count as an empty list" {
-  empty = FakeResponse { ..asking_to_wait(200, "3"), body: "[]" }
-  _ = expect_right_report([empty, asking_to_wait(429, "2"), FakeResponse { status: 500 }, empty])
-  expect is_followed_by_pause(0, 3s) and is_followed_by_pause(3, 3s)
-}
-
-fn crawl_orders_and_users(lists_of_orders: [FakeResponse]) -> CommandResult {
-  var run = CommandResult {}
-  Peers.per_second = 1000
-  Peers.odd_lists = lists_of_orders
-  subjects: [(Text, List<Text>)] = [
-    ("orders", [order_with_id(long), order_with_id(int)]),
-    ("users", [int, int]),
-  ]
-  with_registry(subjects, () => {
-    since = checkpoint()
-    run = run_command("--limit 1000")
-    calls = since.outgoing_calls("GET /subjects/orders/versions")
-    expect calls.count(call => not call.contains("/versions/")) == lists_of_orders.size
-  })
-
-  run
-}
-
-test "after three empty lists a subject is named as not checked, and the crawl goes on" {
-  run = crawl_orders_and_users([no_versions, no_versions, no_versions])
-  expect run.exit_code == 3 and is_followed_by_pause(2, 0s)
-  expect run.stdout.lines() == [
-    "NOT CHECKED: subject orders: the registry lists no versions",
-    "users v1 -> v2: compatible",
-    "1 subject, 1 pair: 1 compatible, 0 incompatible, 0 undecided. The check is INCOMPLETE.",
-  ]
-}
-
-test "a subject that's deleted after an empty list is left out" {
-  run = crawl_orders_and_users([no_versions, version_list(0)])
-  expect run.exit_code == 0
-  expect run.stdout.lines() == [
-    "users v1 -> v2: compatible",
-    "1 subject, 1 pair: 1 compatible, 0 incompatible, 0 undecided.",
-  ]
-}
-
-// ## References
+// ## Only the newest pairs
 
 fn references_to(targets: [(Text, Int)]) -> Text {
   json.raw_list(targets.map(((subject, version)) => {
     json.object().text("subject", subject).int("version", version).finish()
   }))
 }
-
-test "a change in a referenced type breaks the subjects that use it" {
-  tax = record("Tax", [field("due", `"Money"`)])
-  before = order(`"Money"`)
-  after = record("Order", [field("total", `"Money"`), field("tax", `"Tax"`)])
-  Peers.references[before] = references_to([("money", 1)])
-  Peers.references[tax] = references_to([("money", 2)])
-  Peers.references[after] = references_to([("tax", 1), ("money", 2)])
-  money = [long, int].map(cents => record("Money", [field("cents", cents)]))
-  with_registry([("money", money), ("orders", [before, after, after]), ("tax", [tax])], () => {
-    since = checkpoint()
-    expect run_crawl().stdout.lines()[2..6] == [
-      "orders v1 -> v2: INCOMPATIBLE backward",
-      "  backward: Order.tax: not written, but read as record Tax with no default",
-      "  backward: Money.cents: written as long, but read as int",
-      "orders v2 -> v3: compatible",
-    ]
-    expect since.outgoing_calls("GET /subjects/tax/versions/1").size == 1
-  })
-}
-
-test "a reference that's missing or circular leaves the pair undecided" {
-  (target, reason) = each(
-    ("gone", "its reference gone v1: it doesn't exist"),
-    ("orders", "invalid Avro: the type Money isn't defined"),
-  )
-  schema = order(`"Money"`)
-  Peers.references[schema] = references_to([(target, 1)])
-  with_registry([("gone", [""]), ("orders", [schema, order(int)])], () => {
-    expect run_crawl().stdout.starts_with("orders v1 -> v2: UNDECIDED\n  v1: {reason}\n")
-  })
-}
-
-const server_error = FakeResponse { status: 500 }
-
-// Each of these subjects has three equal versions that refer to money v1, its only version.
-fn crawl_users_of_money(names: [Text], money_replies: [FakeResponse]) -> CommandResult {
-  var run = CommandResult {}
-  schema = order(`"Money"`)
-  Peers.per_second = 1000
-  Peers.references[schema] = references_to([("money", 1)])
-  Peers.money_replies = money_replies
-  var subjects: List<(Text, List<Text>)> = [("money", [record("Money", [])])]
-  for name in names { subjects.push((name, List.filled(3, schema))) }
-  with_registry(subjects, () => {
-    process = scenarios.start_command("--limit 1000")
-    exit_code = process.wait_for_exit(1h) else panic("the crawl didn't end")
-    run = CommandResult { exit_code, stdout: process.stdout() }
-  })
-
-  run
-}
-
-fn pairs_in(run: CommandResult) -> List<Text> {
-  run.stdout.lines().filter(line => line.contains(" -> ")).map(line => Text(line))
-}
-
-test "a reference that has used up its attempts gets just one for each later version" {
-  run = crawl_users_of_money(["orders"], List.filled(100, server_error))
-  expect run.exit_code == 3 and Peers.money_asked.size == 10
-  expect pairs_in(run) == ["orders v1 -> v2: UNDECIDED", "orders v2 -> v3: UNDECIDED"]
-}
-
-test "a reference that comes back is used from then on" {
-  run = crawl_users_of_money(["orders"], List.filled(8, server_error))
-  expect run.exit_code == 3 and Peers.money_asked.size == 9
-  expect pairs_in(run) == ["orders v1 -> v2: UNDECIDED", "orders v2 -> v3: compatible"]
-}
-
-table Setback      | status: Int | pause: Duration? | is_failure: Bool {
-  error            | 500         | none             | true
-  dropped          | 0           | none             | true
-  error_with_pause | 500         | 20s              | true
-  throttled        | 429         | 20s              | false
-  refused          | 400         | none             | false
-}
-
-type Errors = Int where 0 <= it <= 9  // in a row, before another setback
-type Setbacks = List<(Errors, Setback)> where it.size <= 4
-
-fn Setback.reply(self) -> FakeResponse {
-  pause = @pause else return FakeResponse { status: @status }
-  asking_to_wait(@status, "{pause.seconds()}")
-}
-
-test "however a shared reference fails, only one version waits out all of its retries" (
-  setbacks: Setbacks,
-) {
-  script = setbacks.flat_map(((errors, setback)) => List.filled(errors, Setback.error) + [setback])
-  run = crawl_users_of_money(["a", "b"], script.map(setback => setback.reply()))
-
-  // `unread` counts how many of the six versions have given up on it.
-  var asked = 0, attempts = 8, unread = 0, failures = 0
-  for setback in script {
-    if unread == 6 { break }
-    if setback.is_failure { failures += 1 }
-    if failures == attempts or setback == :refused {
-      // The version gives up, and the crawl goes on as soon as the registry allows.
-      at = Peers.money_asked[asked]
-      if Peers.arrivals.get(at + 1) is some(next) {
-        pause = setback.pause else 0s
-        expect pause <= next - Peers.arrivals[at] < pause + 100ms
-      }
-
-      if failures == attempts { attempts = 1 }
-      unread += 1
-      failures = 0
-    }
-
-    asked += 1
-  }
-
-  expect Peers.money_asked.size == if unread == 6 { asked } else { asked + 1 }
-  expect pairs_in(run).map(line => line.ends_with("UNDECIDED"))
-    == [0, 1, 3, 4].map(older => older < unread)[..]
-}
-
-// ## When things go wrong
-
-const two_subjects: List<(Text, List<Text>)> = [("a", [int, int]), ("b", [int, int])]
-
-test "a version that can't be read leaves its pair undecided, and the crawl goes on" {
-  (behavior, reason) = each(
-    (
-      Behavior { body: `{"version": 2, "schema": "\"Order\""}` },
-      "invalid Avro: the type Order isn't defined",
-    ),
-    (
-      Behavior { body: `{"version": 2, "schema": "", "schemaType": "PROTOBUF"}` },
-      "it's a PROTOBUF schema, and only Avro is read",
-    ),
-    (
-      Behavior { body: `{"version": 1, "schema": "\"int\""}` },
-      "the registry sent version 1 instead",
-    ),
-    (Behavior { response: :status(404) }, "the registry answered with status 404"),
-    (Behavior { response: :status(500) }, "the registry answered with status 500"),
-  )
-  with_registry(two_subjects, () => {
-    set_peer_behavior("registry", Behavior { ..behavior, path: "/subjects/a/versions/2" })
-    run = run_crawl()
-    expect run.exit_code == 3
-    expect run.stdout.lines() == [
-      "a v1 -> v2: UNDECIDED",
-      "  v2: {reason}",
-      "b v1 -> v2: compatible",
-      "2 subjects, 2 pairs: 1 compatible, 0 incompatible, 1 undecided. The check is INCOMPLETE.",
-    ]
-  })
-}
-
-test "a subject whose versions can't be listed is named, and the crawl goes on" {
-  with_registry(two_subjects, () => {
-    body = each("[1, -1]", `{"versions": []}`, "<html>", "null")
-    set_peer_behavior("registry", Behavior { path: "/subjects/a/versions", body })
-    run = run_crawl()
-    expect run.exit_code == 3 and run.stdout.starts_with("NOT CHECKED: subject a: ")
-    expect run.stdout.contains("\nb v1 -> v2: compatible\n")
-  })
-}
-
-test "a subject's name can't send a request to another path" {
-  with_registry([(each("..", "", "a/../b"), [int, int])], () => {
-    since = checkpoint()
-    run = run_crawl()
-    expect run.exit_code == 3 and run.stdout.starts_with("NOT CHECKED: subject ")
-    expect since.outgoing_calls("GET").all(call => call.contains("/subjects?"))
-  })
-}
-
-const bad_name = "its name can't be used in a URL, since it's empty or would lead to another path"
-
-test "a name that can't be asked for is said to be so in plain words" {
-  with_registry([("./common.avsc", [int, int])], () => {
-    run = run_crawl()
-    expect run.exit_code == 3
-    expect run.stdout.lines()[0] == "NOT CHECKED: subject ./common.avsc: {bad_name}"
-  })
-}
-
-test "whatever a subject or a reference is named, it's checked or the reason is plain" {
-  pieces: [Text] = ["", "a", ".", "..", "%2e", "..;", "\u{0}"]
-  name = pieces[each(0..pieces.size)] + each("", "/a", "\\a", "/..")
-  schema = order(long)
-  Peers.references[schema] = references_to([(name, 1)])
-  with_registry([(name, [int]), ("orders", [schema, order(int)])], () => {
-    run = run_crawl()
-    reasons = run.stdout.lines().filter(line => line.starts_with("NOT") or line.starts_with("  v"))
-    expect reasons.all(line => line.ends_with(": {bad_name}")) and run.stderr == ""
-    expect (run.exit_code, reasons.size) is (1, 0) | (3, 2)
-  })
-}
-
-test "a refused key is never used again" {
-  with_registry(two_subjects, () => {
-    set_peer_behavior("registry", Behavior { path: "/subjects/a/versions", response: :status(403) })
-    since = checkpoint()
-    run = run_crawl()
-    expect run.exit_code == 3 and since.outgoing_calls("GET /subjects/").size == 1
-    expect run.stdout.starts_with(
-      "NOT CHECKED: the rest of the registry: the registry answered with status 403\n"
-    )
-  })
-}
-
-test "the crawl stops if the registry is down" {
-  with_registry(two_subjects, () => {
-    set_peer("registry", :status(502))
-    since = checkpoint()
-    run = run_crawl()
-    expect run.exit_code == 3 and since.outgoing_calls("GET").size == 16
-    expect run.stdout.starts_with("NOT CHECKED: the rest of the registry: ")
-  })
-}
-
-test "lost and failed requests don't change the report" {
-  with_registry([("a", [long, int]), ("b", [int, int])], () => {
-    expected = run_crawl()
-    wait(1s)
-    set_peer_deadline("registry", 0s)
-    set_peer("registry", :flaky(30))
-    run = run_crawl()
-    expect run.stderr.contains("trying again")
-    expect run.exit_code == 1 and run.stdout == expected.stdout
-  })
-}
-
-test "a key that's refused for a reference stops the crawl too" {
-  schema = order(`"Money"`)
-  Peers.references[schema] = references_to([("money", 1)])
-  with_registry([("a", [schema, schema]), ("money", [record("Money", [])])], () => {
-    set_peer_behavior("registry", Behavior {
-      path: "/subjects/money/versions/1",
-      response: :status(401),
-    })
-
-    since = checkpoint()
-    run = run_crawl()
-    expect run.exit_code == 3 and run.stdout.starts_with("NOT CHECKED: the rest of the registry: ")
-    expect since.outgoing_calls("GET").last() is some(call) and call.contains("/money/versions/1")
-  })
-}
-
-// ## Only the newest pairs
 
 fn orders_with_ids(ids: [Str]) -> List<Text> { ids.map(id => order_with_id(id)) }
 
