@@ -45,6 +45,16 @@ pub fn Version.referring_to(self, targets: [(Text, Int)], name: Str? = none) -> 
   Version { ..self, references: json.raw_list(references) }
 }
 
+// The versions that generated tests choose from.
+pub table Stored | schema: Str {
+  narrow         | int
+  wide           | long
+  deleted        | ""
+  broken         | `"Order"`
+}
+
+pub fn Stored.version(self) -> Version { bare(@schema) }
+
 // ## Its replies
 
 pub const too_many_requests = FakeResponse { status: 429 }
