@@ -155,246 +155,14 @@ fn versions_files() -> List<Text> {
   all_files().keys().filter(name => name.ends_with(".versions"))
 }
 
-test "later runs fetch only each subject's newest version, and the folder doesn't grow" {
-  with_usual_registry(() => {
-    expect run_fetching(all_versions) == usual_result
-    size = all_files().values().sum(contents => contents.size)
-    for _ in 0..2 { expect run_fetching(newest_versions) == usual_result }
-    expect all_files().values().sum(contents => contents.size) == size
-  })
-}
-
-test "only what's listed now is reported, and a new version is fetched" {
-  with_usual_registry(() => {
-    expect run_crawl() == usual_result
-    Peers.subjects["orders"] = Map.of_pairs([(1, order(long)), (3, order(int)), (4, order(int))])
-    expect pairs_in(run_fetching(["orders/3", "orders/4", "users/2"])) == [
-      "orders v1 -> v3: INCOMPATIBLE backward",
-      "orders v3 -> v4: compatible",
-      "users v1 -> v2: compatible",
-    ]
-  })
-}
-
-test "if the newest saved version is no longer listed, the one before it is fetched again" {
-  with_usual_registry(() => {
-    expect run_crawl() == usual_result
-    Peers.subjects["orders"] = numbered([order(long), order(long)])
-    Peers.subjects["users"] = numbered([order(long)])
-    expect pairs_in(run_fetching(["orders/2"])) == ["orders v1 -> v2: compatible"]
-
-    // The one that wasn't listed has been dropped.
-    Peers.subjects["orders"][3] = order(int)
-    expect run_fetching(["orders/2", "orders/3"]).exit_code == 1
-  })
-}
-
-const recreated_pairs: List<Text> = [
-  "orders v1 -> v2: INCOMPATIBLE forward",
-  "orders v2 -> v3: compatible",
-  "users v1 -> v2: compatible",
-]
-
 fn recreate_orders() {
   Peers.subjects["orders"] = numbered([order(int), order(long), order(long)])
-}
-
-test "a subject that's created again is fetched again" {
-  with_usual_registry(() => {
-    expect run_crawl() == usual_result
-    recreate_orders()
-    run = run_fetching(["orders/1", "orders/2", "orders/3", "users/2"])
-    expect pairs_in(run) == recreated_pairs
-    expect run_fetching(newest_versions) == run
-  })
-}
-
-test "a replaced version that couldn't be fetched doesn't come back from the folder" {
-  with_usual_registry(() => {
-    expect run_crawl() == usual_result
-    recreate_orders()
-    Peers.odd_replies["subjects/orders/versions/1"] = FakeResponse { status: each(400, 403) }
-    expect run_crawl().exit_code == 3
-    expect pairs_in(run_crawl()) == recreated_pairs
-  })
 }
 
 fn reference(name: Str, subject: Str, version: Int) -> Text {
   json.raw_list([
     json.object().raw("name", name).text("subject", subject).int("version", version).finish(),
   ])
-}
-
-test "a change in just the newest version's type or references has the others fetched" {
-  before = Version { ..order(int), references: reference(`"A"`, "lone", 1) }
-  after = each(
-    Version { ..before, schema_type: "JSON" },
-    Version { ..before, references: "[]" },
-    Version { ..before, references: reference(`"B"`, "lone", 1) },
-    Version { ..before, references: reference("7", "lone", 1) },
-  )
-  with_usual_registry(() => {
-    Peers.subjects["lone"] = numbered([Version { schema: int }])
-    Peers.subjects["orders"][3] = before
-    expect run_crawl().exit_code == 1
-    expect run_fetching(["lone/1"] + newest_versions).exit_code == 1
-
-    Peers.subjects["orders"][3] = after
-    is_followed = after.schema_type == "AVRO" and after.references != "[]"
-    others: List<Text> = ["orders/1", "orders/2", "orders/3", "users/2"]
-    _ = run_fetching(if is_followed { ["lone/1"] + others } else { others })
-  })
-}
-
-test "a member that isn't needed means the same whether it's null, left out or its default" {
-  var body = json.object().int("version", 3).text("schema", order(int).schema).finish()
-  for (name, default) in [("schemaType", `"AVRO"`), ("references", "[]"), ("id", "7")] {
-    value = each("", "null", default)
-    if not value.is_empty() { body = schemas.plus(body, name, value) }
-  }
-
-  with_usual_registry(() => {
-    expect run_crawl() == usual_result
-    Peers.odd_replies["subjects/orders/versions/3"] = FakeResponse { body }
-    expect run_fetching(newest_versions) == usual_result
-  })
-}
-
-test "if the newest saved version is gone or can't be fetched, the others are fetched" {
-  (reply, line) = each(
-    (gone, "users v1 -> v2: compatible"),
-    (FakeResponse { status: 400 }, "orders v2 -> v3: UNDECIDED"),
-    (version_reply(2, order(long)), "orders v2 -> v3: UNDECIDED"),
-  )
-  with_usual_registry(() => {
-    expect run_crawl() == usual_result
-    Peers.odd_replies["subjects/orders/versions/3"] = reply
-    expect pairs_in(run_fetching(["orders/1", "orders/2", "orders/3", "users/2"]))[1] == line
-    expect run_fetching(["orders/2", "orders/3", "users/2"]) == usual_result
-  })
-}
-
-test "a crawl that's killed or refused is resumed" {
-  path = "subjects/users/versions/1"
-  is_killed = each(true, false)
-  Peers.odd_replies[path] = FakeResponse { status: 403, delay_ms: 30_000 }
-  with_usual_registry(() => {
-    first = start_until(path)
-    if is_killed { kill(first) } else { expect first.wait_for_exit(1m) == 3 }
-    expect run_fetching(["orders/3", "users/1", "users/2"]) == usual_result
-  })
-}
-
-test "a crawl that's stopped keeps the versions of the subject in hand" {
-  with_usual_registry(() => {
-    Peers.odd_replies["subjects/orders/versions/3"] = FakeResponse { status: 403 }
-    expect run_crawl().exit_code == 3
-    expect run_fetching(["orders/2", "orders/3", "users/1", "users/2"]) == usual_result
-
-    Peers.odd_replies["subjects/orders/versions/3"] = FakeResponse { status: 403 }
-    expect run_crawl().exit_code == 3
-    expect run_fetching(newest_versions) == usual_result
-  })
-}
-
-test "a failed fetch isn't saved" {
-  Peers.odd_replies["subjects/orders/versions/1"] = FakeResponse { status: 400 }
-  with_usual_registry(() => {
-    run = run_crawl()
-    expect run.exit_code == 3 and pairs_in(run)[0] == "orders v1 -> v2: UNDECIDED"
-    expect run_fetching(["orders/1", "orders/3", "users/2"]) == usual_result
-  })
-}
-
-test "a version that isn't valid Avro is saved" {
-  odd = each(
-    Version { schema: "\u{0}\{" },
-    Version { schema: "message A", schema_type: "PROTOBUF" },
-  )
-  with_usual_registry(() => {
-    Peers.subjects["orders"][1] = odd
-    run = run_fetching(all_versions)
-    expect run.exit_code == 3 and run_fetching(newest_versions) == run
-  })
-}
-
-test "a saved version's references are fetched in each run, and its verdict is new" {
-  user = Version { schema: `"Order"`, references: reference(`"Order"`, "lone", 1) }
-  with_usual_registry(() => {
-    Peers.subjects["users"][1] = user
-    for (id, verdict) in [(long, "compatible"), (int, "INCOMPATIBLE forward")] {
-      Peers.subjects["lone"] = numbered([order(id)])
-      run = run_fetching(["lone/1"] + if id == long { all_versions } else { newest_versions })
-      expect pairs_in(run)[2] == "users v1 -> v2: {verdict}"
-    }
-  })
-}
-
-test "subjects with odd names each keep their own versions" {
-  names: [Text] = ["Orders", "a/b", ".hidden", "é".repeat(300)]
-  with_usual_registry(() => {
-    main_host().edit_disk(disk => disk.ignores_case = true)
-    for name in names {
-      Peers.subjects[name] = numbered([order(int), order(long), order(int)])
-    }
-
-    run = run_crawl()
-    expect run.exit_code == 1
-    expect run_fetching((names.map(name => "{name}/3") + newest_versions).sorted()) == run
-  })
-}
-
-test "damaged versions are fetched again, as are another subject's" {
-  with_usual_registry(() => {
-    expect run_crawl() == usual_result
-    [first, second] = versions_files() else panic("each subject has a file")
-    files = all_files()
-    is_swapped = each(true, false)
-    write_file(first, if is_swapped { files[second] } else { files[first].replace("long", "null") })
-    write_file(second, if is_swapped { files[first] } else { [] })
-    run = run_fetching(all_versions)
-    expect run.exit_code == 1 and run.stdout == usual_report
-    expect run.stderr.count("is damaged or unreadable, so fetching its versions again\n") == 2
-    expect run_fetching(newest_versions) == usual_result
-  })
-}
-
-test "if the record is removed, the versions are kept for their own registry only" {
-  with_usual_registry(() => {
-    expect run_crawl() == usual_result
-    scenarios.remove_file("saved/schema-crawl.state")
-    expect resumes_after(1s, "")
-    expect run_fetching(newest_versions) == usual_result
-
-    scenarios.remove_file("saved/schema-crawl.state")
-    Peers.subjects["users"][1] = order(int)
-    run = run_command("REGISTRY_URL={peer_address("other")} {usual_options}")
-    expect pairs_in(run)[2] == "users v1 -> v2: INCOMPATIBLE forward"
-  })
-}
-
-test "a folder with versions that can't be opened is refused" {
-  with_usual_registry(() => {
-    expect run_crawl() == usual_result
-    name = versions_files()[1]
-    main_host().edit_disk(disk => disk.denied.push(name))
-    expect_refusal(usual_options, "can't use the folder saved: {name}: access is denied")
-  })
-}
-
-test "a full disk stops the crawl, which can then be resumed" {
-  Peers.odd_replies["subjects/orders/versions"] = FakeResponse { body: "[1, 2, 3]", delay_ms: 5000 }
-  with_usual_registry(() => {
-    first = start_until("subjects/orders/versions")
-    set_disk_fault(:full)
-    expect first.wait_for_exit(1m) == 3 and not has_arrived("subjects/users/versions")
-    [gap, summary] = first.stdout().lines() else panic("no subject was finished")
-    expect gap.starts_with("NOT CHECKED: the rest of the registry: saving failed: saved/")
-    expect gap.ends_with(": the disk is full") and summary.ends_with("INCOMPLETE.")
-
-    set_disk_fault(:ok)
-    expect run_fetching(all_versions) == usual_result
-  })
 }
 
 // ## Short runs between full ones
@@ -411,143 +179,6 @@ fn after_full_run(scene: fn(CommandResult)) {
 
 fn add_orders(numbers: [Int]) {
   for number in numbers { Peers.subjects["orders"][number] = order(int) }
-}
-
-fn fetches_of_orders(numbers: [Int]) -> List<Text> {
-  numbers.map(number => "orders/{number}") + ["users/2"]
-}
-
-fn run_short(numbers: [Int]) -> CommandResult {
-  run_fetching(fetches_of_orders(numbers), "--last 1")
-}
-
-fn expect_fresh_report(numbers: [Int]) {
-  expect run_fetching(fetches_of_orders(numbers)) == crawl_without_state()
-}
-
-fn short_result(older: Int, newer: Int) -> CommandResult {
-  stdout = """
-    orders v{older} -> v{newer}: compatible
-    users v1 -> v2: compatible
-    2 subjects, 2 pairs: 2 compatible, 0 incompatible, 0 undecided. Limited by --last 1.\n
-    """
-  CommandResult { stdout }
-}
-
-test "a short run uses what a full one saved, and leaves it for the next" {
-  after_full_run(full => {
-    expect run_short([4]) == short_result(3, 4)
-    expect run_fetching(["orders/4", "users/2"]) == full
-  })
-}
-
-test "a short run saves a new version beside the older ones" {
-  after_full_run(_ => {
-    add_orders([5])
-    expect run_short([4, 5]) == short_result(4, 5)
-    run = run_fetching(["orders/5", "users/2"])
-    expect run.exit_code == 1 and pairs_in(run).size == 5
-  })
-}
-
-test "a full run uses what a short one saved" {
-  with_usual_registry(() => {
-    expect run_fetching(all_versions[1..], "--last 1").exit_code == 1
-    expect run_fetching(["orders/1", "orders/3", "users/2"]) == usual_result
-  })
-}
-
-test "saved versions that are all older than a short run's pairs are kept for one request" {
-  after_full_run(_ => {
-    add_orders([5, 6, 7])
-    expect run_short([4, 6, 7]) == short_result(6, 7)
-    expect run_short([7]) == short_result(6, 7)
-    expect_fresh_report([5, 7])
-  })
-}
-
-test "a short run doesn't follow the references of a version from before its pairs" {
-  after_full_run(_ => {
-    add_orders([5, 6])
-    Peers.subjects["orders"][4].references = reference(`"A"`, "users", 1)
-    expect run_short([4, 5, 6]) == short_result(5, 6)
-  })
-}
-
-test "a short run's versions don't vouch for those of a subject that's been created again" {
-  (count, short, full) = each((4, [3, 4][..], [1, 2, 4][..]), (6, [4, 5, 6][..], [1, 2, 3, 6][..]))
-  after_full_run(_ => {
-    Peers.subjects["orders"] = numbered(List.filled(count, order(long)))
-    Peers.subjects["orders"][1] = order(int)
-    expect run_short(short) == short_result(count - 1, count)
-    expect_fresh_report(full)
-  })
-}
-
-test "a short run keeps the older versions if the newest saved one can't be fetched" {
-  after_full_run(full => {
-    Peers.odd_replies["subjects/orders/versions/4"] = FakeResponse { status: 400 }
-    expect pairs_in(run_short([3, 4]))[0] == "orders v3 -> v4: UNDECIDED"
-    expect run_fetching(["orders/4", "users/2"]) == full
-  })
-}
-
-test "a short run keeps the older versions if the newest saved one is deleted as it runs" {
-  after_full_run(_ => {
-    Peers.odd_replies["subjects/orders/versions/4"] = gone
-    expect run_short([2, 3, 4]) == short_result(2, 3)
-    _ = Peers.subjects["orders"].swap_remove(4)
-    expect_fresh_report([3])
-  })
-}
-
-test "a saved version from before a short run's pairs can fail without changing its report" {
-  reply = each(gone, FakeResponse { status: 400 })
-  after_full_run(_ => {
-    add_orders([5, 6])
-    Peers.odd_replies["subjects/orders/versions/4"] = reply
-    expect run_short([4, 5, 6]) == short_result(5, 6)
-    expect_fresh_report([4, 5, 6])
-  })
-}
-
-test "the newest saved version is fetched once when it takes the place of a deleted one" {
-  after_full_run(_ => {
-    add_orders([5, 6])
-    Peers.odd_replies["subjects/orders/versions/5"] = gone
-    expect run_short([4, 5, 6]) == short_result(4, 6)
-    _ = Peers.subjects["orders"].swap_remove(5)
-    expect_fresh_report([6])
-  })
-}
-
-test "a short run leaves a file that it failed to read" {
-  after_full_run(full => {
-    run = simulate(replay: "error(Fs.read, 2, failed(other))", () => run_short([3, 4]))
-    expect run.stdout == short_result(3, 4).stdout and run.stderr.contains("damaged or unreadable")
-    expect run_fetching(["orders/4", "users/2"]) == full
-  })
-}
-
-test "a short run replaces a file that's damaged" {
-  after_full_run(_ => {
-    for name in versions_files() { write_file(name, "garbage") }
-    run = run_fetching(["orders/3", "orders/4", "users/1", "users/2"], "--last 1")
-    expect run.stdout == short_result(3, 4).stdout
-    expect run_short([4]) == short_result(3, 4)
-  })
-}
-
-test "a short run that's stopped keeps the older versions" {
-  refused = each(6, 4)
-  after_full_run(_ => {
-    add_orders([5, 6])
-    Peers.odd_replies["subjects/orders/versions/{refused}"] = FakeResponse { status: 403 }
-    run = run_command("{usual_options} --last 1")
-    expect run.exit_code == 3
-    expect run.stdout.ends_with(" Limited by --last 1. The check is INCOMPLETE.\n")
-    expect_fresh_report([4, 5, 6])
-  })
 }
 
 // ## A subject that's deleted while it's being checked

@@ -5,8 +5,8 @@ import server/scenarios {
 }
 import ../schemas { int, long }
 import ./fake_registry {
-  FakeRegistry, Version, has_arrived, is_followed_by_pause, order, two_equal_orders,
-  with_plain_registry,
+  FakeRegistry, Version, has_arrived, is_followed_by_pause, numbered, order, pairs_in, run_crawl,
+  two_equal_orders, with_plain_registry,
 }
 
 with scenarios, Peers = FakeRegistry {}
@@ -57,4 +57,29 @@ pub fn resumes_after(gap: Duration, stderr: Str, options: Str = usual_options) -
 
 pub fn is_within_limit(n: Int, per: Duration) -> Bool {
   every i in n..Peers.arrivals.size { Peers.arrivals[i].at - Peers.arrivals[i - n].at >= per }
+}
+
+pub const all_versions: List<Text> = ["orders/1", "orders/2", "orders/3", "users/1", "users/2"]
+pub const newest_versions: List<Text> = ["orders/3", "users/2"]
+
+pub fn versions_files() -> List<Text> {
+  all_files().keys().filter(name => name.ends_with(".versions"))
+}
+
+pub fn recreate_orders() {
+  Peers.subjects["orders"] = numbered([order(int), order(long), order(long)])
+}
+
+// Runs the scene after a full run. The one break is between the two oldest versions of orders.
+pub fn after_full_run(scene: fn(CommandResult)) {
+  with_usual_registry(() => {
+    Peers.subjects["orders"] = numbered([order(long), order(int), order(int), order(int)])
+    full = run_crawl(saving)
+    expect full.exit_code == 1 and pairs_in(full).size == 4
+    scene(full)
+  })
+}
+
+pub fn add_orders(numbers: [Int]) {
+  for number in numbers { Peers.subjects["orders"][number] = order(int) }
 }
