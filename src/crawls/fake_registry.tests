@@ -53,6 +53,8 @@ pub table Stored | schema: Str {
   broken         | `"Order"`
 }
 
+pub type Present = Stored where it is not :deleted
+
 pub fn Stored.version(self) -> Version { bare(@schema) }
 
 // ## Its replies
@@ -169,6 +171,10 @@ pub fn with_plain_registry(histories: [(Text, List<Version>)], scene: fn()) {
 
 pub fn run_crawl(options: Str = "") -> CommandResult {
   run_command("--limit {Peers.per_second} {options}")
+}
+
+pub fn option_for(last: Int?) -> Text {
+  if last is some(count) { "--last {count}" } else { "" }
 }
 
 // Runs a crawl, whose requests for single versions, such as "orders/2", have to be just these.
