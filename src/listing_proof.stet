@@ -26,30 +26,35 @@ pub fn list_steady_registry(all: [Text], page_size: Size, replies: [SteadyReply]
   var listing = Listing.new(page_size), starts = List<Int>()
   for reply in replies {
     invariant listing.page_size == page_size
-    invariant has_no_gap(listing.pass, all)
-    invariant every name in listing.pass { listing.names.has(name) }
-    invariant has_all_before(listing.names, listing.unmet, all)
-    invariant if listing.unmet.is_empty() { has_all_before(listing.names, listing.pass, all) }
-    invariant if listing.pass.is_empty() {
-      listing.names.is_empty()
-        and listing.dropped.is_empty()
+    invariant has_no_gap(listing.passes.current, all)
+    invariant every name in listing.passes.current { listing.passes.names.has(name) }
+    invariant has_all_before(listing.passes.names, listing.passes.unmet, all)
+    invariant if listing.passes.unmet.is_empty() {
+      has_all_before(listing.passes.names, listing.passes.current, all)
+    }
+
+    invariant if listing.passes.current.is_empty() {
+      listing.passes.names.is_empty()
+        and listing.passes.dropped.is_empty()
         and listing.previous.is_empty()
         and listing.offset == 0
-        and listing.last_page_at is none
+        and listing.end.last_page_at is none
     }
 
-    invariant every name in listing.names { all.has(name) }
+    invariant every name in listing.passes.names { all.has(name) }
     invariant every sent in starts {
       0 <= sent <= all.size
-        and (sent == all.size or listing.names.has(all[sent]) or listing.dropped.has(all[sent]))
+        and (sent == all.size
+          or listing.passes.names.has(all[sent])
+          or listing.passes.dropped.has(all[sent]))
     }
 
-    invariant if listing.last_page_at is not none {
-      all.size > 0 and listing.pass.has(all[all.size - 1])
+    invariant if listing.end.last_page_at is not none {
+      all.size > 0 and listing.passes.current.has(all[all.size - 1])
     }
 
-    invariant if listing.ends_shown > 0 {
-      every name in all { listing.names.has(name) }
+    invariant if listing.end.times_shown > 0 {
+      every name in all { listing.passes.names.has(name) }
     }
 
     start = match reply {
