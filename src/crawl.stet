@@ -32,7 +32,7 @@ pub fn run(edit source: Registry, max_pairs: PairCount?) -> ExitCode {
 
   // **A subject only counts as checked once some of its versions have been seen.**
   claim before Report.add_subject(_, subject, _) {
-    any Registry.version_numbers(_, asked) returned some(numbers) {
+    any Registry.version_numbers(_, asked) returned numbers {
       asked == subject and not numbers.is_empty()
     }
   }
@@ -153,12 +153,15 @@ fn check_subject(
   }
 
   // **A subject that the registry said was deleted is left out,** and isn't named as unchecked.
-  claim if Registry.version_numbers returned none or registry.was_said_deleted(subject) {
+  claim if registry.was_said_deleted(subject) {
     findings.entries == old findings.entries and not fails Unreadable(_)
   }
 
   claim if fails Unreadable(_) or fails Stopped(_) { findings.entries == old findings.entries }
-  claim if succeeds { Registry.version_numbers never failed }
+  claim if succeeds {
+    every Registry.version_numbers(_, _) failed e { e is SubjectDeleted(_) }
+  }
+
   claim if registry.is_locked_out() { fails Stopped(_) }
   claim if succeeds or fails Unreadable(_) or fails Stopped(_) {
     has_printed(old findings, findings)
@@ -171,7 +174,7 @@ fn check_subject(
 
   claim before KnownVersions.save(_, is_short) { is_short == (max_pairs is not none) }
 
-  numbers = source.version_numbers(subject) else return
+  numbers = source.version_numbers(subject) catch SubjectDeleted(_) { return }
   var known = source.known_versions(subject, numbers)
   is_short_run = max_pairs is not none
   versions = fetch_history(edit source, subject, numbers, max_pairs, edit known) catch e {

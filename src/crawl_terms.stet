@@ -17,9 +17,8 @@ spec fn is_reported_once(entries: [Entry], subject: Text) -> Bool {
 }
 
 spec fn is_deleted(subject: Str) -> Bool {
-  Registry.version_numbers(_, subject) returned none
-    or registry.was_said_deleted(subject)
-    or any Registry.version_numbers(_, asked) returned some(listed) {
+  registry.was_said_deleted(subject)
+    or any Registry.version_numbers(_, asked) returned listed {
       asked == subject and are_all_deleted(subject, listed)
     }
 }
@@ -40,7 +39,7 @@ spec fn has_gap(entries: [Entry]) -> Bool { entries.any(entry => entry is :not_c
 spec fn was_all_listed() -> Bool {
   last Listing.add_page returned :complete
     and Registry.subjects_from never failed
-    and Registry.version_numbers never failed
+    and every Registry.version_numbers(_, _) failed e { e is SubjectDeleted(_) }
 }
 
 spec fn was_any_listed() -> Bool {

@@ -1,4 +1,7 @@
 // The parts of the Confluent Schema Registry's API that a crawl uses.
+//
+// A method fails with SubjectDeleted if the subject that's being checked is gone. One that returns
+// none means that just the version is.
 import json { Json }
 import ./avro
 import ./known_versions { KnownVersions }
@@ -49,19 +52,19 @@ pub fn Registry.subjects_from(edit self, offset: Int) -> List<Text> {
   names
 }
 
-// Returns none if the subject has been deleted. One that hasn't has at least one version, so an
-// empty list is asked for again.
-pub fn Registry.version_numbers(edit self, subject: Str) -> List<Int>? {
-  claim if succeeds and result is none { is_deleted() }
-  claim if succeeds and result is some(all) {
-    not all.is_empty()
-      and any Registry.get<List<VersionNumber>>(_, _) returned :found(sent) {
-        all == sent.map(number => Int(number))
+// A subject has at least one version, so an empty list is asked for again.
+pub fn Registry.version_numbers(edit self, subject: Str) -> List<Int> {
+  claim was_said_deleted(subject) == (fails SubjectDeleted(_))
+  claim if fails SubjectDeleted(_) { ended_with_404() }
+  claim if succeeds {
+    not result.is_empty()
+      and any Registry.ask_for_numbers(_, _) returned :found(sent) {
+        result == sent.map(number => Int(number))
       }
   }
 
   for attempt in 1..=max_empty_lists {
-    :found(numbers) = @get<List<VersionNumber>>("/subjects/{subject}/versions") else return none
+    :found(numbers) = @ask_for_numbers(subject) else fail SubjectDeleted {}
     if not numbers.is_empty() { return numbers.map(number => Int(number)) }
     if attempt < max_empty_lists {
       requests.pause(empty_list_delay, "the registry lists no versions of {subject}")
@@ -71,13 +74,16 @@ pub fn Registry.version_numbers(edit self, subject: Str) -> List<Int>? {
   fail Unreadable { reason: "the registry lists no versions" }
 }
 
+fn Registry.ask_for_numbers(edit self, subject: Str) -> Answer<List<VersionNumber>> {
+  @get<List<VersionNumber>>("/subjects/{subject}/versions")
+}
+
 pub fn Registry.known_versions(self, subject: Str, listed: [Int]) -> KnownVersions {
   known_versions.load(@sender.state?.versions_file(subject), listed)
 }
 
-// Returns none if just the version has been deleted.
 pub fn Registry.layout(edit self, subject: Str, number: Int, edit known: KnownVersions) -> Layout? {
-  claim if succeeds and result is none { is_deleted() and Sender.get.calls.size == 1 }
+  claim if succeeds and result is none { ended_with_404() and Sender.get.calls.size == 1 }
   claim if succeeds { Sender.get never failed }
   claim if is_locked_out() { fails Stopped(_) }
   claim was_said_deleted(subject) == (fails SubjectDeleted(_))
@@ -94,7 +100,7 @@ pub fn Registry.layout(edit self, subject: Str, number: Int, edit known: KnownVe
   }
 }
 
-// Sends just the one request, and doesn't read the schema or follow its references.
+// Asks for just this version, and doesn't read its schema or follow its references.
 pub fn Registry.fetch_version(
   edit self,
   subject: Str,
@@ -121,12 +127,13 @@ pub fn Registry.fetch_version(
 }
 
 // **A failed request never passes for a deletion.**
-spec fn is_deleted() -> Bool {
+spec fn ended_with_404() -> Bool {
   last Sender.get returned :missing(_) and Sender.get never failed
 }
 
 pub spec fn was_said_deleted(subject: Str) -> Bool {
-  Registry.stored_schema(_, subject, _) returned :missing(:subject)
+  Registry.ask_for_numbers(_, subject) returned :missing(_)
+    or Registry.stored_schema(_, subject, _) returned :missing(:subject)
 }
 
 pub spec fn is_locked_out() -> Bool { Sender.get failed :locked_out(_) }

@@ -4,6 +4,7 @@ import json { Json, RawJson }
 // In a path, -1 would mean the latest version.
 pub type VersionNumber = Int where it >= 1
 
+// This is what's compared, and what `--state` folders hold, so its layout mustn't change.
 pub data StoredSchema {
   version: VersionNumber,
   schema: Text,
@@ -11,7 +12,8 @@ pub data StoredSchema {
   references: List<Reference> = [],
 }
 
-// A registry may send a null for a type, or leave it out.
+// A reply's type may be null or left out, and StoredSchema's can't be. If it could, two spellings
+// of Avro would look like a changed version. So a reply is read as this, and then converted.
 pub data SentSchema {
   version: VersionNumber,
   schema: Text,
