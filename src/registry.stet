@@ -6,7 +6,7 @@ import json { Json }
 import ./avro
 import ./known_versions { KnownVersions }
 import ./layouts { Layout }
-import ./requests { Answer, Sender, max_attempts }
+import ./requests { Answer, Failure, Sender, max_attempts }
 import ./stopped { Stopped }
 import ./stored_schema { Reference, SentSchema, StoredSchema, VersionNumber }
 
@@ -16,7 +16,7 @@ const max_empty_lists = 3  // of one subject's versions
 const empty_list_delay = 1s
 
 // One thing couldn't be read, and the crawl can go on without it.
-pub data Unreadable { reason: Text, is_out_of_attempts: Bool = false }
+pub data Unreadable { reason: Text }
 
 // The subject that's being checked no longer exists.
 pub data SubjectDeleted {}
@@ -116,7 +116,11 @@ pub fn Registry.fetch_version(
 
   claim if is_locked_out() { fails Stopped(_) }
 
-  match @stored_schema(subject, number) {
+  answer = @stored_schema(subject, number, max_attempts) catch Failure(failure) {
+    @give_up(failure)
+  }
+
+  match take answer {
     :found(sent) => {
       known.add(sent)
       sent
@@ -172,9 +176,9 @@ fn Registry.follow(edit self, subject: Str, reference: VersionId) -> StoredSchem
 
   // Waiting out the retries again for each version that needs it could take days.
   attempts = if @broken.has(reference) { 1 } else { max_attempts }
-  answer = @stored_schema(reference.subject, reference.version, attempts) catch Unreadable(e) {
-    if e.is_out_of_attempts { @broken.add(reference) }
-    fail e
+  answer = @stored_schema(reference.subject, reference.version, attempts) catch Failure(failure) {
+    if failure is :unavailable(_) { @broken.add(reference) }
+    @give_up(failure)
   }
 
   if answer is :missing(:subject) and reference.subject == subject { fail SubjectDeleted {} }
@@ -188,14 +192,14 @@ fn Registry.stored_schema(
   edit self,
   subject: Str,
   number: Int,
-  attempts: Int = max_attempts,
+  attempts: Int,
 ) -> Answer<StoredSchema> {
   // **What's missing is just what the registry said.**
   claim if succeeds and result is :missing(what) {
     last Sender.get returned :missing(said) and said == what
   }
 
-  match take @get<SentSchema>("/subjects/{subject}/versions/{number}", attempts) {
+  match take decode<SentSchema>(@sender.get("/subjects/{subject}/versions/{number}", attempts)) {
     :found(sent) if sent.version == number => :found(sent.into_stored())
     :found(sent) => fail Unreadable { reason: "the registry sent version {sent.version} instead" }
     :missing(what) => :missing(what)
@@ -208,21 +212,16 @@ fn check_is_avro(stored: StoredSchema) {
   }
 }
 
-fn Registry.get<T: Json + Owned>(edit self, path: Url, attempts: Int = max_attempts) -> Answer<T> {
+fn Registry.get<T: Json + Owned>(edit self, path: Url) -> Answer<T> {
   claim if succeeds { Sender.get never failed }
 
   // **A refused key stops the crawl.**
   claim if is_locked_out() { fails Stopped(_) }
 
-  answer = @sender.get(path, attempts) catch requests.Failure(failure) {
-    match failure {
-      :locked_out(reason) => fail Stopped { reason }
-      :unavailable(reason) | :unreachable(reason) if @is_down() => fail Stopped { reason }
-      :unavailable(reason) => fail Unreadable { reason, is_out_of_attempts: true }
-      :unreachable(reason) | :refused(reason) => fail Unreadable { reason }
-    }
-  }
+  decode<T>(@sender.get(path) catch Failure(failure) { @give_up(failure) })
+}
 
+fn decode<T: Json + Owned>(answer: Answer<json.Doc>) -> Answer<T> {
   match answer {
     :found(document) => :found(document.root().decode<T>() catch e {
       fail Unreadable { reason: "unexpected reply: {e}" }
@@ -231,8 +230,17 @@ fn Registry.get<T: Json + Owned>(edit self, path: Url, attempts: Int = max_attem
   }
 }
 
+// Decides whether a request that has failed stops the crawl, or only leaves one thing unread.
+fn Registry.give_up(edit self, failure: Failure) -> never {
+  match failure {
+    :locked_out(reason) => fail Stopped { reason }
+    :unavailable(reason) | :unreachable(reason) if @is_down() => fail Stopped { reason }
+    :unavailable(reason) | :unreachable(reason) | :refused(reason) => fail Unreadable { reason }
+  }
+}
+
 // Tells one broken entry, which shouldn't end hours of work, from a registry that's down.
 fn Registry.is_down(edit self) -> Bool {
-  _ = @sender.get("/subjects?offset=0&limit=1") catch requests.Failure(_) { return true }
+  _ = @sender.get("/subjects?offset=0&limit=1") catch Failure(_) { return true }
   false
 }
