@@ -67,7 +67,7 @@ pub fn Registry.version_numbers(edit self, subject: Str) -> List<Int> {
     :found(numbers) = @ask_for_numbers(subject) else fail SubjectDeleted {}
     if not numbers.is_empty() { return numbers.map(number => Int(number)) }
     if attempt < max_empty_lists {
-      requests.pause(empty_list_delay, "the registry lists no versions of {subject}")
+      requests.delay_retry(empty_list_delay, "the registry lists no versions of {subject}")
     }
   }
 

@@ -6,6 +6,7 @@ import system
 import web
 import ./pacing { Replies, Turns }
 import ./state { State }
+import ./retry_after
 
 // With these, a request that keeps failing is given up after about two minutes.
 pub const max_attempts = 8
@@ -95,15 +96,15 @@ pub fn Sender.get(edit self, path: Url, attempts: Int = max_attempts) -> Answer<
         delay = backoff.delay_after(throttles, first_delay, max_delay)
 
         // If it doesn't say how long to wait, only a whole period is sure to be enough.
-        duration = max(delay, pause_in(sent, @limit.per) else @limit.per)
+        duration = max(delay, retry_after.read_from(sent, @limit.per) else @limit.per)
         @share_pause(duration)
-        pause(duration, summary(sent))
+        delay_retry(duration, summary(sent))
       }
       :failed(reason) => {
         failures += 1
         if failures >= attempts { fail Failure.unavailable(reason) }
         delay = backoff.delay_after(failures, first_delay, max_delay)
-        pause(max(delay, pause_in(sent, @limit.per) else 0s), reason)
+        delay_retry(max(delay, retry_after.read_from(sent, @limit.per) else 0s), reason)
       }
     }
   }
@@ -123,12 +124,12 @@ fn Sender.send_in_turn(edit self, path: Url) -> web.SendResult {
     send never called
   }
 
-  claim after pause_in(_, _) returned some(duration) { Turns.pause(duration) called }
+  claim after retry_after.read_from(_, _) returned some(duration) { Turns.pause(duration) called }
 
   // It's counted when it has ended, and the pause is the one that its own reply asks for now.
   claim after send(_, _) returned _ { Replies.count called and pacing.keep_gap_after called }
   claim after send(_, _) returned :response(response) {
-    any pacing.requested_pause(headers, now, period) returned asked {
+    any retry_after.requested_pause(headers, now, period) returned asked {
       headers == response.headers
         and period == @limit.per
         and Clock.now returned now
@@ -139,7 +140,7 @@ fn Sender.send_in_turn(edit self, path: Url) -> web.SendResult {
   // **With a folder, each request and each pause is noted for later runs.**
   claim (@state is none) == ((old @state) is none)
   claim before send(_, _) { (old @state) is none or last State.note_sending returned _ }
-  claim after pause_in(_, _) returned some(duration) {
+  claim after retry_after.read_from(_, _) returned some(duration) {
     (old @state) is none or State.note_pause(_, duration) called
   }
 
@@ -155,10 +156,10 @@ fn Sender.send_in_turn(edit self, path: Url) -> web.SendResult {
   pacing.keep_gap_after(departure_of(sent, started), @limit)
 
   // Any response may ask for a pause, even a successful one.
-  if pause_in(sent, @limit.per) is some(duration) {
+  if retry_after.read_from(sent, @limit.per) is some(duration) {
     Turns.pause(duration)
     @share_pause(duration)
-    log_unreadable(sent, duration)
+    retry_after.log_unreadable(sent, duration)
   }
 
   sent
@@ -203,21 +204,8 @@ fn send(api: web.Client, path: Url) -> web.SendResult {
   }
 }
 
-fn pause_in(sent: web.SendResult, period: Duration) -> Duration? {
-  :response(response) = sent else return none
-  pacing.requested_pause(response.headers, Clock.now(), period)
-}
-
-fn log_unreadable(sent: web.SendResult, duration: Duration) {
-  :response(response) = sent else return
-  for value in pacing.unreadable_retry_afters(response.headers, Clock.now()) {
-    quoted = system.unquoted_line(json.encode(value.utf8_lossy()))
-    Log.line("the registry's Retry-After {quoted} can't be read, so pausing for {duration}")
-  }
-}
-
 // Holds the next request, and says why. It never shortens a pause that has begun.
-pub fn pause(duration: Duration, reason: Str) {
+pub fn delay_retry(duration: Duration, reason: Str) {
   Log.line("{system.unquoted_line(reason)}, so trying again in {duration}")
   Turns.pause(duration)
 }
