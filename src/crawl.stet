@@ -10,6 +10,7 @@ import ./listing { Listing }
 import ./registry { Registry, SubjectDeleted, Unreadable }
 import ./report { Entry, ExitCode, Report }
 import ./requests
+import ./state
 import ./stopped { Stopped }
 
 // With `max_pairs`, only that many of each subject's newest pairs are checked.
@@ -47,12 +48,12 @@ pub fn run(edit source: Registry, max_pairs: PairCount?) -> ExitCode {
   claim before Report.summary(_, count) { count == max_pairs }
 
   // **Nothing is sent once the key has been refused.**
-  claim before requests.Sender.get(_, _) { not registry.is_locked_out() }
+  claim before requests.Sender.get(_, _, _) { not registry.is_locked_out() }
 
   var findings = Report.new()
   {
     check_all(edit source, edit findings, max_pairs)
-    source.finish()
+    source.state.note_end()
   } catch Stopped(e) {
     io.write_stdout(findings.add_gap(:rest_of_registry, e.reason))
   }
@@ -168,14 +169,15 @@ fn check_subject(
   }
 
   // **Only its own saved versions are looked for,** among those that are listed now.
-  claim before Registry.known_versions(_, name, wanted) {
-    name == subject and last Registry.version_numbers returned listed and listed == wanted
+  claim before state.State.versions_file(_, name) { name == subject }
+  claim before known_versions.load(_, wanted) {
+    last Registry.version_numbers returned listed and listed == wanted
   }
 
   claim before KnownVersions.save(_, is_short) { is_short == (max_pairs is not none) }
 
   numbers = source.version_numbers(subject) catch SubjectDeleted(_) { return }
-  var known = source.known_versions(subject, numbers)
+  var known = known_versions.load(source.state.versions_file(subject), numbers)
   is_short_run = max_pairs is not none
   versions = fetch_history(edit source, subject, numbers, max_pairs, edit known) catch e {
     match e {

@@ -23,6 +23,9 @@ claim never uses network except [requests.Sender.send_in_turn]
 // Nothing is written but by a whole, checked save.
 claim never uses files except [files.read, state.take_folder, checked_file.CheckedFile.save]
 
+// Only the command line can leave a run without a folder.
+claim never uses state.without_folder except [configured_state]
+
 // The turns and the count of replies both get the limit that the command line gives.
 claim before pacing.even_turns(limit) { is_given(limit) }
 claim before pacing.Replies.new(limit) { is_given(limit) }
@@ -57,15 +60,24 @@ Unusable is Shown {
 }
 
 fn configured_registry(limit: WindowLimit, folder: cli.File?) -> Registry {
-  claim before Sender.new(_, _, _, held) { (held is none) == (folder is none) }
+  claim if succeeds { result.state.has_folder() == (folder is not none) }
+
+  // **The first turn waits for earlier runs.**
+  claim if succeeds {
+    any State.first_wait(held, period) returned wait {
+      held.has_folder() == (folder is not none) and period == limit.per and Turns.pause(wait) called
+    }
+  }
 
   url = settings.url("REGISTRY_URL") else fail settings.invalid("REGISTRY_URL", "isn't set")
   (site, key) = (web.site(url), configured_key(url))
-  Registry.new(Sender.new(site, key, limit, configured_state(folder, site)))
+  held = configured_state(folder, site)
+  Turns.pause(held.first_wait(limit.per))
+  Registry.new(Sender.new(site, key, limit), held)
 }
 
-fn configured_state(option: cli.File?, site: web.Site) -> State? {
-  folder = try option
+fn configured_state(option: cli.File?, site: web.Site) -> State {
+  folder = option else return state.without_folder()
   state.open(folder.path(), site) catch refusal { fail Unusable { folder, refusal } }
 }
 
@@ -115,7 +127,7 @@ fn main() -> u8 {
       io.report(ExitCode.incomplete.code, "schema-crawl: the report was lost: {e}")
     }
 
-    source.close()
+    source.state.close()
     code
   }
 }

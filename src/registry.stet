@@ -7,6 +7,7 @@ import ./avro
 import ./known_versions { KnownVersions }
 import ./layouts { Layout }
 import ./requests { Answer, Failure, Sender, max_attempts }
+import ./state { State }
 import ./stopped { Stopped }
 import ./stored_schema { Reference, SentSchema, StoredSchema, VersionNumber }
 
@@ -30,17 +31,14 @@ fn id_of(reference: Reference) -> VersionId {
 // Many schemas share a reference, and a version never changes, so each is fetched once.
 pub type Registry {
   sender: Sender,
+  pub state: State,  // in which every request is noted for later runs
   referenced: Map<VersionId, StoredSchema> = Map(),
   broken: Set<VersionId> = Set(),  // references that have used up their attempts
 }
 
-pub fn Registry.new(take sender: Sender) -> Registry { Registry { sender } }
-
-// Call this after the last request.
-pub fn Registry.finish(edit self) { @sender.finish() }
-
-// Call this last, however the crawl has ended.
-pub fn Registry.close(edit self) { @sender.close() }
+pub fn Registry.new(take sender: Sender, take state: State) -> Registry {
+  Registry { sender, state }
+}
 
 pub fn Registry.subjects_from(edit self, offset: Int) -> List<Text> {
   claim if succeeds {
@@ -76,10 +74,6 @@ pub fn Registry.version_numbers(edit self, subject: Str) -> List<Int> {
 
 fn Registry.ask_for_numbers(edit self, subject: Str) -> Answer<List<VersionNumber>> {
   @get<List<VersionNumber>>("/subjects/{subject}/versions")
-}
-
-pub fn Registry.known_versions(self, subject: Str, listed: [Int]) -> KnownVersions {
-  known_versions.load(@sender.state?.versions_file(subject), listed)
 }
 
 pub fn Registry.layout(edit self, subject: Str, number: Int, edit known: KnownVersions) -> Layout? {
@@ -153,7 +147,7 @@ fn Registry.imports_of(
   claim was_said_deleted(subject) == (fails SubjectDeleted(_))
   claim if succeeds { Sender.get never failed }
   claim if is_locked_out() { fails Stopped(_) }
-  claim before Sender.get(_, _) { not is_locked_out() }
+  claim before Sender.get(_, _, _) { not is_locked_out() }
 
   var imports = List<Text>()
   for reference in stored.references {
@@ -199,7 +193,8 @@ fn Registry.stored_schema(
     last Sender.get returned :missing(said) and said == what
   }
 
-  match take decode<SentSchema>(@sender.get("/subjects/{subject}/versions/{number}", attempts)) {
+  answer = @sender.get("/subjects/{subject}/versions/{number}", edit @state, attempts)
+  match take decode<SentSchema>(answer) {
     :found(sent) if sent.version == number => :found(sent.into_stored())
     :found(sent) => fail Unreadable { reason: "the registry sent version {sent.version} instead" }
     :missing(what) => :missing(what)
@@ -218,7 +213,8 @@ fn Registry.get<T: Json + Owned>(edit self, path: Url) -> Answer<T> {
   // **A refused key stops the crawl.**
   claim if is_locked_out() { fails Stopped(_) }
 
-  decode<T>(@sender.get(path) catch Failure(failure) { @give_up(failure) })
+  answer = @sender.get(path, edit @state) catch Failure(failure) { @give_up(failure) }
+  decode<T>(answer)
 }
 
 fn decode<T: Json + Owned>(answer: Answer<json.Doc>) -> Answer<T> {
@@ -241,6 +237,6 @@ fn Registry.give_up(edit self, failure: Failure) -> never {
 
 // Tells one broken entry, which shouldn't end hours of work, from a registry that's down.
 fn Registry.is_down(edit self) -> Bool {
-  _ = @sender.get("/subjects?offset=0&limit=1") catch Failure(_) { return true }
+  _ = @sender.get("/subjects?offset=0&limit=1", edit @state) catch Failure(_) { return true }
   false
 }

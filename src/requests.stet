@@ -1,12 +1,16 @@
 // Sends requests to the registry, each in its turn, and tries again when that may help.
+//
+// `Sender.get` makes the attempts, and `classify` says what to do after each. `send_in_turn` makes
+// one attempt, and tells the limiter and the run's State about it. pacing.stet says when a turn
+// comes.
 import backoff
 import json
 import rate_limit { WindowLimit }
 import system
 import web
 import ./pacing { Replies, Turns }
-import ./state { State }
 import ./retry_after
+import ./state { State }
 
 // With these, a request that keeps failing is given up after about two minutes.
 pub const max_attempts = 8
@@ -33,47 +37,20 @@ pub type Failure =
   | unreachable(Text)  // It couldn't be sent, for a reason that another attempt wouldn't change.
   | locked_out(Text)   // The key isn't accepted, and using it again could get it suspended.
 
-pub type Sender {
-  api: web.Client,
-  limit: WindowLimit,
-  replies: Replies,
-  pub readonly state: State?,
-}
+pub type Sender { api: web.Client, limit: WindowLimit, replies: Replies }
   claim @limit == @replies.limit  // which main's claims tie to the command line
 
-pub fn Sender.new(
-  site: web.Site,
-  take auth: web.Auth?,
-  limit: WindowLimit,
-  take state: State? = none,
-) -> Sender {
-  // **The first turn waits for earlier runs.**
-  claim if state is not none {
-    result.state is not none
-      and any State.first_wait(_, period) returned wait {
-        period == limit.per and Turns.pause(wait) called
-      }
-  }
-
-  if state is some(earlier) { Turns.pause(earlier.first_wait(limit.per)) }
-  Sender {
-    api: web.Client { site, auth, timeout: time_limit },
-    limit,
-    replies: Replies.new(limit),
-    state,
-  }
-}
-
-pub fn Sender.finish(edit self) {
-  if edit @state is some(shared) { shared.note_end() }
-}
-
-pub fn Sender.close(edit self) {
-  if edit @state is some(shared) { shared.close() }
+pub fn Sender.new(site: web.Site, take auth: web.Auth?, limit: WindowLimit) -> Sender {
+  Sender { api: web.Client { site, auth, timeout: time_limit }, limit, replies: Replies.new(limit) }
 }
 
 // Being throttled doesn't use up an attempt, so this waits for as long as that lasts.
-pub fn Sender.get(edit self, path: Url, attempts: Int = max_attempts) -> Answer<json.Doc> {
+pub fn Sender.get(
+  edit self,
+  path: Url,
+  edit state: State,
+  attempts: Int = max_attempts,
+) -> Answer<json.Doc> {
   // **Only the registry's own 404 means that something doesn't exist.**
   claim if succeeds and result is :missing(what) {
     last Sender.send_in_turn returned :response(response)
@@ -82,12 +59,12 @@ pub fn Sender.get(edit self, path: Url, attempts: Int = max_attempts) -> Answer<
   }
 
   // **A key that's refused isn't tried again.**
-  claim before Sender.send_in_turn(_, _) { not was_key_refused() }
+  claim before Sender.send_in_turn(_, _, _) { not was_key_refused() }
   claim if was_key_refused() { fails :locked_out(_) }
 
   var failures = 0, throttles = 0
   loop {
-    sent = @send_in_turn(path)
+    sent = @send_in_turn(path, edit state)
     match classify(sent) {
       :answered(answer) => return answer
       :final(failure) => fail failure
@@ -97,7 +74,7 @@ pub fn Sender.get(edit self, path: Url, attempts: Int = max_attempts) -> Answer<
 
         // If it doesn't say how long to wait, only a whole period is sure to be enough.
         duration = max(delay, retry_after.read_from(sent, @limit.per) else @limit.per)
-        @share_pause(duration)
+        state.note_pause(duration)
         delay_retry(duration, summary(sent))
       }
       :failed(reason) => {
@@ -111,10 +88,10 @@ pub fn Sender.get(edit self, path: Url, attempts: Int = max_attempts) -> Answer<
 }
 
 spec fn was_key_refused() -> Bool {
-  any Sender.send_in_turn(_, _) returned sent { sent.status() is some(401 | 403) }
+  any Sender.send_in_turn(_, _, _) returned sent { sent.status() is some(401 | 403) }
 }
 
-fn Sender.send_in_turn(edit self, path: Url) -> web.SendResult {
+fn Sender.send_in_turn(edit self, path: Url, edit state: State) -> web.SendResult {
   // **Each request has its own turn, is counted, and has its pause passed on.**
   claim before send(_, _) { rate_limit.wait_for_turn returned _ }
   claim web.Http.send.calls.size <= 1
@@ -137,19 +114,19 @@ fn Sender.send_in_turn(edit self, path: Url) -> web.SendResult {
     }
   }
 
-  // **With a folder, each request and each pause is noted for later runs.**
-  claim (@state is none) == ((old @state) is none)
-  claim before send(_, _) { (old @state) is none or last State.note_sending returned _ }
+  // **Each request and each pause is noted for later runs.**
+  claim state.has_folder() == (old state).has_folder()
+  claim before send(_, _) { last State.note_sending returned _ }
   claim after retry_after.read_from(_, _) returned some(duration) {
-    (old @state) is none or State.note_pause(_, duration) called
+    State.note_pause(_, duration) called
   }
 
-  if @state is some(shared) { shared.confirm_saved() }
+  state.confirm_saved()
   rate_limit.wait_for_turn(Turns) catch _ {
     panic("nothing cancels a crawl or gives it a deadline")
   }
 
-  if edit @state is some(shared) { shared.note_sending() }
+  state.note_sending()
   started = Clock.monotonic()
   sent = send(@api, path)
   @replies.count()
@@ -158,7 +135,7 @@ fn Sender.send_in_turn(edit self, path: Url) -> web.SendResult {
   // Any response may ask for a pause, even a successful one.
   if retry_after.read_from(sent, @limit.per) is some(duration) {
     Turns.pause(duration)
-    @share_pause(duration)
+    state.note_pause(duration)
     retry_after.log_unreadable(sent, duration)
   }
 
@@ -170,10 +147,6 @@ fn Sender.send_in_turn(edit self, path: Url) -> web.SendResult {
 fn departure_of(sent: web.SendResult, started: MonotonicTime) -> MonotonicTime {
   :response(response) = sent else return Clock.monotonic()
   started + response.timing.connect + response.timing.handshake
-}
-
-fn Sender.share_pause(edit self, duration: Duration) {
-  if edit @state is some(shared) { shared.note_pause(duration) }
 }
 
 // `Client.send` would drop the headers of a 200 whose body breaks off, and any Retry-After with

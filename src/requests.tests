@@ -53,8 +53,8 @@ fn run(
       script.get(arrivals.size - 1) else panic("more requests came than the script expects")
     },
     () => with Turns = pacing.even_turns(limit) {
-      var sender = Sender.new(site, none, limit)
-      List.filled_by(gets, _ => shown(sender.get("/subjects")) catch e { "{e}" })
+      var sender = Sender.new(site, none, limit), unsaved = state.without_folder()
+      List.filled_by(gets, _ => shown(sender.get("/subjects", edit unsaved)) catch e { "{e}" })
     },
   )
   expect outcome.unfinished_steps.is_empty() and arrivals.size == script.size

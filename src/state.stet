@@ -1,4 +1,7 @@
 // The folder in which runs keep what they learn. One run holds it at a time.
+//
+// Every run has a State, so that callers needn't ask whether there's a folder. Without one, it
+// saves nothing.
 import bytes { Bytes }
 import codec
 import io
@@ -30,12 +33,18 @@ data Record { registry: Text, activity: Activity = activity.never_active }
 
 Record is Bytes { is_saved = true }
 
+type Folder { path: Path, lock: io.Lock, registry: Text }
+
 pub program_only type State {
-  folder: Path,
-  lock: io.Lock,
-  record: Record,
-  unsaved: Stopped? = none,  // why the record isn't known to be on the disk
+  folder: Folder?,
+  activity: Activity,
+  unsaved: Stopped? = none,  // why the activity isn't known to be on the disk
 }
+  claim every method { @has_folder() == (old self).has_folder() }
+
+pub spec fn State.has_folder(self) -> Bool { @folder is not none }
+
+pub fn without_folder() -> State { State { folder: none, activity: activity.never_active } }
 
 // Takes the folder for this run, and creates it if it's missing.
 pub fn open(folder: Path, site: web.Site) -> State {
@@ -54,10 +63,12 @@ fn take_folder(folder: Path, registry: Str) -> State {
 
   // **What an earlier run noted is kept.**
   claim every CheckedFile.load<Record>(_) returned found {
-    if succeeds and found is :intact(earlier) { result.record == earlier }
+    if succeeds and found is :intact(earlier) {
+      result.activity == earlier.activity and result.folder?.registry == earlier.registry
+    }
   }
 
-  claim if succeeds { was_saved(result.record) }
+  claim if succeeds { result.has_folder() and result.was_saved() }
 
   io.make_folders(folder)
   lock = io.lock("{folder}/", 0s) catch io.Error { reason: :busy, .. } { fail Refusal.in_use }
@@ -74,14 +85,15 @@ fn take_folder(folder: Path, registry: Str) -> State {
   // These show, before anything is sent, that each file and the folder can be written.
   for name in versions_files { _ = io.open_to_write("{folder}/{name}", create: false) }
   record_file(folder).save(record)
-  State { folder, lock, record }
+  State { folder: Folder { path: folder, lock, registry }, activity: record.activity }
 }
 
 // A subject's name may be too long for a file's, or differ from another only in its case.
-pub fn State.versions_file(self, subject: Str) -> CheckedFile {
-  label = hash("{@record.registry} {subject}")
+pub fn State.versions_file(self, subject: Str) -> CheckedFile? {
+  folder = try @folder
+  label = hash("{folder.registry} {subject}")
   name = versions_prefix + label + versions_suffix
-  CheckedFile { path: "{@folder}/{name}", label }
+  CheckedFile { path: "{folder.path}/{name}", label }
 }
 
 fn is_versions_file(name: Str) -> Bool {
@@ -91,11 +103,14 @@ fn is_versions_file(name: Str) -> Bool {
 // Returns how long this run's first request has to wait, and says so if that's for a pause.
 pub fn State.first_wait(self, period: Duration) -> Duration {
   require period > 0s
-  claim any Clock.now() returned now { result == @record.activity.wait(now, period) }
+  claim if @has_folder() {
+    any Clock.now() returned now { result == @activity.wait(now, period) }
+  }
 
+  if @folder is none { return 0s }
   now = Clock.now()
-  wait = @record.activity.wait(now, period)
-  if @record.activity.pause_left(now) > 0s {
+  wait = @activity.wait(now, period)
+  if @activity.pause_left(now) > 0s {
     Log.line("an earlier run's pause isn't over, so waiting for {wait.round_up(1s)}")
   }
 
@@ -106,28 +121,29 @@ pub fn State.first_wait(self, period: Duration) -> Duration {
 pub fn State.note_sending(edit self) {
   // **It only succeeds if the saved record says that a run is sending.**
   claim if succeeds {
-    @record.activity is :sending
-      and (was_saved(@record) or (@record == old @record and (old @unsaved) is none))
+    @activity is :sending
+      and (@was_saved() or (@activity == old @activity and (old @unsaved) is none))
   }
 
-  if @record.activity is not :sending { @note(:sending) }
+  if @activity is not :sending { @note(:sending) }
   @confirm_saved()
 }
 
 // A failure is left for `confirm_saved`, so that the reply which asked for the pause is still read.
 pub fn State.note_pause(edit self, duration: Duration) {
   // **The pause is saved, or else the failure is kept.**
-  claim any Clock.now() returned now { @record.activity == :quiet(now, duration) }
-  claim was_saved(@record) or @unsaved is not none
+  claim any Clock.now() returned now { @activity == :quiet(now, duration) }
+  claim @was_saved() or @unsaved is not none
 
   @note(:quiet(Clock.now(), duration))
 }
 
+// Call this after the last request.
 pub fn State.note_end(edit self) {
   // **A pause outlasts the run.**
-  claim if (old @record.activity) is not :sending { @record == old @record }
+  claim if (old @activity) is not :sending { @activity == old @activity }
 
-  if @record.activity is :sending { @note_pause(0s) }
+  if @activity is :sending { @note_pause(0s) }
   @confirm_saved()
 }
 
@@ -137,10 +153,11 @@ pub fn State.confirm_saved(self) {
   if @unsaved is some(failure) { fail failure }
 }
 
-// The next run wouldn't know of a pause that couldn't be saved, so this keeps it out until then.
+// Call this last, however the crawl has ended. The next run wouldn't know of a pause that couldn't
+// be saved, so this keeps it out until then.
 pub fn State.close(edit self) {
   @note_end() catch e {
-    left = @record.activity.pause_left(Clock.now())
+    left = @activity.pause_left(Clock.now())
     if left > 0s {
       Log.line("{system.unquoted_line(e.reason)}, so waiting out the pause of {left.round_up(1s)}")
       _ = tasks.sleep(left)
@@ -149,12 +166,19 @@ pub fn State.close(edit self) {
 }
 
 fn State.note(edit self, latest: Activity) {
-  @record.activity = latest
-  record_file(@folder).save(@record) catch e { @unsaved = saving_failed(e) }
+  @activity = latest
+  folder = @folder else return
+  record = Record { registry: folder.registry, activity: latest }
+  record_file(folder.path).save(record) catch e { @unsaved = saving_failed(e) }
 }
 
-spec fn was_saved(record: Record) -> Bool {
-  any CheckedFile.save<Record>(_, saved) returned _ { saved == record }
+// The activity has been saved, if there's a folder to save it in.
+spec fn State.was_saved(self) -> Bool {
+  if @folder is some(folder) {
+    any CheckedFile.save<Record>(_, saved) returned _ {
+      saved.registry == folder.registry and saved.activity == @activity
+    }
+  }
 }
 
 pub fn saving_failed(e: io.Error) -> Stopped { Stopped { reason: "saving failed: {e.unquoted()}" } }
