@@ -13,8 +13,9 @@ import ./requests
 import ./state
 import ./stopped { Stopped }
 
-// With `max_pairs`, only that many of each subject's newest pairs are checked.
-pub fn run(edit source: Registry, max_pairs: PairCount?) -> ExitCode {
+// `last_pairs` is the N of `--last`. With it, only that many of each subject's newest pairs are
+// checked.
+pub fn run(edit source: Registry, last_pairs: PairCount?) -> ExitCode {
   // **Unless the crawl is stopped, each listed subject is in the report once,** or was deleted.
   claim if succeeds {
     any Report.summary(findings, _) returned _ {
@@ -43,29 +44,29 @@ pub fn run(edit source: Registry, max_pairs: PairCount?) -> ExitCode {
     any Report.summary(findings, _) returned ending { io.printed() == findings.text + ending.bytes }
   }
 
-  // **Each subject and the summary get this run's `max_pairs`.**
-  claim before fetch_history(_, _, _, count, _) { count == max_pairs }
-  claim before Report.summary(_, count) { count == max_pairs }
+  // **Each subject and the summary get this run's `last_pairs`.**
+  claim before fetch_history(_, _, _, count, _) { count == last_pairs }
+  claim before Report.summary(_, count) { count == last_pairs }
 
   // **Nothing is sent once the key has been refused.**
   claim before requests.Sender.get(_, _, _) { not registry.is_locked_out() }
 
   var findings = Report.new()
   {
-    check_all(edit source, edit findings, max_pairs)
+    check_all(edit source, edit findings, last_pairs)
     source.state.note_end()
   } catch Stopped(e) {
     io.write_stdout(findings.add_gap(:rest_of_registry, e.reason))
   }
 
   prove io.printed() == findings.text
-  summary = findings.summary(max_pairs)
+  summary = findings.summary(last_pairs)
   io.write_stdout(summary)
   prove io.printed() == findings.text + summary.bytes
   findings.exit_code()
 }
 
-fn check_all(edit source: Registry, edit findings: Report, max_pairs: PairCount?) {
+fn check_all(edit source: Registry, edit findings: Report, last_pairs: PairCount?) {
   proved require findings.entries.is_empty()
   claim if succeeds { is_accounted_for(findings.entries) }
   claim if succeeds and not has_gap(findings.entries) { was_all_listed() and was_any_listed() }
@@ -93,7 +94,7 @@ fn check_all(edit source: Registry, edit findings: Report, max_pairs: PairCount?
     }
 
     spec earlier = findings.entries
-    check_subject(edit source, edit findings, subject, max_pairs) catch Unreadable(e) {
+    check_subject(edit source, edit findings, subject, last_pairs) catch Unreadable(e) {
       io.write_stdout(findings.add_gap(:subject(subject), e.reason))
     }
 
@@ -136,11 +137,13 @@ fn read_pages(edit source: Registry, edit list: Listing) {
   }
 }
 
+type Outcome = checked(History) | deleted | stopped(Stopped)
+
 fn check_subject(
   edit source: Registry,
   edit findings: Report,
   subject: Str,
-  max_pairs: PairCount?,
+  last_pairs: PairCount?,
 ) {
   // **The report gets the pairs of this subject's own versions,** unless it has been deleted.
   claim if succeeds {
@@ -174,40 +177,44 @@ fn check_subject(
     last Registry.version_numbers returned listed and listed == wanted
   }
 
-  claim before KnownVersions.save(_, is_short) { is_short == (max_pairs is not none) }
+  claim before KnownVersions.save(_, count) { count == last_pairs }
 
   numbers = source.version_numbers(subject) catch SubjectDeleted(_) { return }
   var known = known_versions.load(source.state.versions_file(subject), numbers)
-  is_short_run = max_pairs is not none
-  versions = fetch_history(edit source, subject, numbers, max_pairs, edit known) catch e {
+  outcome = Outcome.checked(
+    fetch_history(edit source, subject, numbers, last_pairs, edit known)
+  ) catch e {
     match e {
-      SubjectDeleted(_) => return known.save(is_short_run)
-      Stopped(stop) => {
-        known.save(is_short_run) catch unsaved {
-          Log.line("{system.unquoted_line(unsaved.reason)}")
-        }
-
-        fail stop
-      }
+      SubjectDeleted(_) => :deleted
+      Stopped(stop) => :stopped(stop)
     }
   }
 
-  known.save(is_short_run)
-  io.write_stdout(findings.add_subject(subject, versions.pairs))
+  // What was fetched is saved however that ended. The report gives only the first reason to stop.
+  known.save(last_pairs) catch unsaved {
+    if outcome is not :stopped(_) { fail unsaved }
+    Log.line("{system.unquoted_line(unsaved.reason)}")
+  }
+
+  match outcome {
+    :checked(versions) => io.write_stdout(findings.add_subject(subject, versions.pairs))
+    :deleted => {}
+    :stopped(stop) => fail stop
+  }
 }
 
 fn fetch_history(
   edit source: Registry,
   subject: Str,
   listed: [Int],
-  max_pairs: PairCount?,
+  last_pairs: PairCount?,
   edit known: KnownVersions,
 ) -> History {
   // **There are no more pairs than were asked for,** and no older version's layout is read.
-  claim if succeeds and max_pairs is some(count) { result.pairs.size <= count }
+  claim if succeeds and last_pairs is some(count) { result.pairs.size <= count }
   claim if succeeds {
     every number in listed {
-      if is_too_old(number, result, max_pairs) { Registry.layout(_, _, number, _) never called }
+      if is_too_old(number, result, last_pairs) { Registry.layout(_, _, number, _) never called }
     }
   }
 
@@ -217,7 +224,7 @@ fn fetch_history(
       result.has(number)
         or listed.all(other => other == number)
         or Registry.layout(_, subject, number, _) returned none
-        or is_too_old(number, result, max_pairs)
+        or is_too_old(number, result, last_pairs)
     }
   }
 
@@ -237,7 +244,7 @@ fn fetch_history(
           result.pairs.count(pair => pair.older == older and pair.newer == newer) == 1
             or Registry.layout(_, subject, older, _) returned none
             or Registry.layout(_, subject, newer, _) returned none
-            or is_too_old(older, result, max_pairs)
+            or is_too_old(older, result, last_pairs)
         }
       }
     }
@@ -258,7 +265,7 @@ fn fetch_history(
   // A lone version is in no pair, so it isn't worth a request.
   if numbers.size <= 1 { return versions }
 
-  wanted_pairs = max_pairs else numbers.size - 1
+  wanted_pairs = last_pairs else numbers.size - 1
   var first = max(numbers.size - 1 - wanted_pairs, 0)
   recent = numbers[first..]
 

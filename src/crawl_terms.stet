@@ -47,8 +47,8 @@ spec fn was_any_listed() -> Bool {
 }
 
 // The history has all of the pairs that were asked for, and they're all newer than this version.
-spec fn is_too_old(number: Int, found: History, max_pairs: PairCount?) -> Bool {
-  max_pairs is some(count)
+spec fn is_too_old(number: Int, found: History, last_pairs: PairCount?) -> Bool {
+  last_pairs is some(count)
     and found.pairs.size == count
     and every version in found.versions { number < version.number }
 }

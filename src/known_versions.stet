@@ -4,6 +4,7 @@
 // used until the registry has sent the newest of it again, unchanged.
 import bytes { Bytes }
 import ./checked_file { CheckedFile }
+import ./history { PairCount }
 import ./state
 import ./stored_schema { StoredSchema }
 
@@ -85,21 +86,22 @@ pub fn KnownVersions.add(edit self, sent: StoredSchema) {
 // What wasn't shown to be unchanged is dropped, or a newer version would later vouch for it. If
 // nothing was sent, there's no such version, and the file is as good as it was.
 //
-// A short run doesn't fetch again all that it would drop. So it leaves the file as it was, unless
-// the subject is seen to have changed.
-pub fn KnownVersions.save(self, is_short_run: Bool) {
+// A run with `--last` doesn't fetch again all that it would drop. So it leaves the file as it was,
+// unless the subject is seen to have changed.
+pub fn KnownVersions.save(self, last_pairs: PairCount?) {
   claim before CheckedFile.save<Saved>(_, kept) { kept.versions == @current.values() }
 
-  // **A short run keeps each saved version that's still listed,** unless one has come back changed.
+  // **A run with `--last` keeps each saved version that's still listed,** unless one has come back
+  // changed.
   claim before CheckedFile.save<Saved>(_, kept) {
-    not is_short_run
+    last_pairs is none
       or (every _, earlier in @saved { kept.versions.has(earlier) })
       or any number, earlier in @saved { @current.get(number) is some(now) and now != earlier }
   }
 
   file = @file else return
   if @current.is_empty() or not @is_file_outdated { return }
-  if is_short_run and @would_drop_any() and not @has_changed() { return }
+  if last_pairs is not none and @would_drop_any() and not @has_changed() { return }
   file.save(Saved { versions: @current.values() }) catch e { fail state.saving_failed(e) }
 }
 

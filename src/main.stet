@@ -42,10 +42,10 @@ data Options {
   limit: RequestCount,  // the most requests that the registry allows in each period
   per: Period = 1s,  // the length of that period, such as 1s or 1m
   state: cli.File?,  // a folder in which runs keep what they learn, so that a crawl can be resumed
-  last: PairCount?,  // check only each subject's N newest pairs
+  last_pairs: PairCount?,  // check only each subject's N newest pairs
 }
 
-Options is cli.Cli { state as "--state DIR", last as "--last N" }
+Options is cli.Cli { state as "--state DIR", last_pairs as "--last N" }
 
 // These are the ranges that a WindowLimit can hold.
 type RequestCount = Int where 1 <= it <= 0x7fff_ffff
@@ -106,8 +106,8 @@ fn main() -> u8 {
   claim crawl.run called or cli.read<Options> failed _ or configured_registry failed _
 
   // **The crawl gets the `--last` that the command line gives.**
-  claim before crawl.run(_, max_pairs) {
-    any cli.read<Options>(_, _, _, _, _) returned given { max_pairs == given.last }
+  claim before crawl.run(_, last_pairs) {
+    any cli.read<Options>(_, _, _, _, _) returned given { last_pairs == given.last_pairs }
   }
 
   // **A run that's refused its folder sends nothing,** and exits with 2.
@@ -123,7 +123,7 @@ fn main() -> u8 {
       return io.report(ExitCode.bad_setting.code, "schema-crawl: {e}")
     }
 
-    code = (crawl.run(edit source, options.last).code) catch e {
+    code = (crawl.run(edit source, options.last_pairs).code) catch e {
       io.report(ExitCode.incomplete.code, "schema-crawl: the report was lost: {e}")
     }
 

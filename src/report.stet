@@ -105,11 +105,11 @@ pub fn Report.add_gap(edit self, gap: Gap, reason: Str) -> Text {
   text
 }
 
-pub fn Report.summary(self, max_pairs: PairCount?) -> Text {
+pub fn Report.summary(self, last_pairs: PairCount?) -> Text {
   subjects = counted(@subjects, "subject")
   pairs = counted(@compatible + @incompatible + @undecided, "pair")
   counts = "{@compatible} compatible, {@incompatible} incompatible, {@undecided} undecided"
-  scope = if max_pairs is some(count) { " Limited by --last {count}." } else { "" }
+  scope = if last_pairs is some(count) { " Limited by --last {count}." } else { "" }
   warning = if @exit_code() is :incomplete { " The check is INCOMPLETE." } else { "" }
   line("{subjects}, {pairs}: {counts}.{scope}{warning}")
 }
