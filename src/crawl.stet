@@ -4,8 +4,8 @@ part crawl_terms
 
 import io
 import system
-import ./history { History, PairCount, Schema, Version }
-import ./known_versions { KnownVersions }
+import ./history { History, PairCount, Version }
+import ./known_versions { KnownVersions, was_read }
 import ./listing { Listing }
 import ./registry { Registry, SubjectDeleted, Unreadable }
 import ./report { Entry, ExitCode, Report }
@@ -210,11 +210,15 @@ fn fetch_history(
   last_pairs: PairCount?,
   edit known: KnownVersions,
 ) -> History {
+  proved require known.is_new()
+
   // **There are no more pairs than were asked for,** and no older version's layout is read.
   claim if succeeds and last_pairs is some(count) { result.pairs.size <= count }
   claim if succeeds {
     every number in listed {
-      if is_too_old(number, result, last_pairs) { Registry.layout(_, _, number, _) never called }
+      if is_too_old(number, result, last_pairs) {
+        KnownVersions.layout(_, _, _, number) never called
+      }
     }
   }
 
@@ -223,7 +227,7 @@ fn fetch_history(
     every number in listed {
       result.has(number)
         or listed.all(other => other == number)
-        or Registry.layout(_, subject, number, _) returned none
+        or was_read(subject, number, none)
         or is_too_old(number, result, last_pairs)
     }
   }
@@ -231,7 +235,7 @@ fn fetch_history(
   // **Each holds what the registry sent for it,** or the reason why that couldn't be read.
   claim if succeeds {
     every version in result.versions {
-      listed.has(version.number) and was_fetched(subject, version)
+      listed.has(version.number) and was_read(subject, version.number, version.schema)
     }
   }
 
@@ -242,8 +246,8 @@ fn fetch_history(
       every newer in listed {
         if older < newer and not listed.any(number => older < number < newer) {
           result.pairs.count(pair => pair.older == older and pair.newer == newer) == 1
-            or Registry.layout(_, subject, older, _) returned none
-            or Registry.layout(_, subject, newer, _) returned none
+            or was_read(subject, older, none)
+            or was_read(subject, newer, none)
             or is_too_old(older, result, last_pairs)
         }
       }
@@ -252,7 +256,7 @@ fn fetch_history(
 
   // **The subject counts as deleted exactly if the registry said so,** of it or of every version.
   claim if registry.was_said_deleted(subject) { fails SubjectDeleted(_) }
-  claim if succeeds and result.versions.is_empty() { Registry.layout never called }
+  claim if succeeds and result.versions.is_empty() { KnownVersions.layout never called }
   claim if fails SubjectDeleted(_) {
     registry.was_said_deleted(subject) or are_all_deleted(subject, listed)
   }
@@ -269,41 +273,26 @@ fn fetch_history(
   var first = max(numbers.size - 1 - wanted_pairs, 0)
   recent = numbers[first..]
 
-  // Its reply decides whether the other saved ones need a request.
-  newest = known.newest_saved
-  newest_schema = if newest is some(number) and recent.has(number) {
-    fetch_schema(edit source, subject, number, edit known)
-  } else {
-    none
-  }
-
   for i, number in recent {
     invariant not registry.is_locked_out() and not registry.was_said_deleted(subject)
+    invariant known.is_recheck_true(subject)
     invariant if versions.latest is some(latest) {
       every later in recent[i..] { latest.number < later }
     }
 
-    invariant every done in recent[..i] {
-      versions.has(done) or Registry.layout(_, subject, done, _) returned none
-    }
+    invariant every done in recent[..i] { versions.has(done) or was_read(subject, done, none) }
 
     // Nothing enters the history but what was fetched.
     invariant every version in versions.versions {
-      listed.has(version.number) and was_fetched(subject, version)
+      listed.has(version.number) and was_read(subject, version.number, version.schema)
     }
 
     invariant versions.versions.size <= i
     invariant every version in versions.versions { numbers[first] <= version.number }
-    invariant every older in numbers[..first] { Registry.layout(_, _, older, _) never called }
+    invariant every older in numbers[..first] { KnownVersions.layout(_, _, _, older) never called }
     invariant if versions.versions.size == i and i > 0 { versions.has(numbers[first]) }
 
-    fetched = if number == newest {
-      copy newest_schema
-    } else {
-      fetch_schema(edit source, subject, number, edit known)
-    }
-
-    schema = fetched else continue
+    schema = known.schema(edit source, subject, number) else continue
     versions.add(Version { number, schema })
   }
 
@@ -311,30 +300,25 @@ fn fetch_history(
   while first > 0 and versions.pairs.size < wanted_pairs {
     invariant 0 <= first < numbers.size and versions.pairs.size <= wanted_pairs
     invariant not registry.is_locked_out() and not registry.was_said_deleted(subject)
+    invariant known.is_recheck_true(subject)
     invariant every version in versions.versions { numbers[first] <= version.number }
-    invariant every older in numbers[..first] { Registry.layout(_, _, older, _) never called }
+    invariant every older in numbers[..first] { KnownVersions.layout(_, _, _, older) never called }
     invariant if versions.pairs.size == wanted_pairs { versions.has(numbers[first]) }
-    invariant every done in numbers[first..] {
-      versions.has(done) or Registry.layout(_, subject, done, _) returned none
-    }
+    invariant every done in numbers[first..] { versions.has(done) or was_read(subject, done, none) }
 
     invariant every version in versions.versions {
-      listed.has(version.number) and was_fetched(subject, version)
+      listed.has(version.number) and was_read(subject, version.number, version.schema)
     }
 
     first -= 1
-    schema = fetch_schema(edit source, subject, numbers[first], edit known) else continue
+    schema = known.schema(edit source, subject, numbers[first]) else continue
     versions.add_older(Version { number: numbers[first], schema })
   }
 
   // A subject goes with the last of its versions.
   if versions.latest is none { fail SubjectDeleted {} }
 
-  // What's new can only be saved beside the older versions if those are still this subject's. No
-  // pair depends on the answer.
-  if newest is some(number) and number < numbers[first] {
-    _ = source.fetch_version(subject, number, edit known) catch Unreadable(_) { none }
-  }
+  known.recheck_if_due(edit source, subject)
 
   prove every older in listed {
     every newer in listed {
@@ -350,17 +334,4 @@ fn fetch_history(
   }
 
   versions
-}
-
-fn fetch_schema(
-  edit source: Registry,
-  subject: Str,
-  number: Int,
-  edit known: KnownVersions,
-) -> Schema? {
-  layout = source.layout(subject, number, edit known) catch Unreadable(e) {
-    return :unreadable(e.reason)
-  }
-
-  :layout(try layout)
 }

@@ -24,7 +24,7 @@ spec fn is_deleted(subject: Str) -> Bool {
 }
 
 spec fn are_all_deleted(subject: Str, listed: [Int]) -> Bool {
-  every number in listed { Registry.layout(_, subject, number, _) returned none }
+  every number in listed { was_read(subject, number, none) }
 }
 
 spec fn subject_of(entry: Entry) -> Text? {
@@ -51,17 +51,6 @@ spec fn is_too_old(number: Int, found: History, last_pairs: PairCount?) -> Bool 
   last_pairs is some(count)
     and found.pairs.size == count
     and every version in found.versions { number < version.number }
-}
-
-spec fn was_fetched(subject: Str, version: Version) -> Bool {
-  match version.schema {
-    :layout(layout) => any Registry.layout(_, name, number, _) returned some(sent) {
-      name == subject and number == version.number and identical(sent, layout)
-    }
-    :unreadable(reason) => any Registry.layout(_, name, number, _) failed Unreadable(e) {
-      name == subject and number == version.number and e.reason == reason
-    }
-  }
 }
 
 spec fn has_printed(before: Report, after: Report) -> Bool {

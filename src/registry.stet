@@ -4,7 +4,6 @@
 // none means that just the version is.
 import json { Json }
 import ./avro
-import ./known_versions { KnownVersions }
 import ./layouts { Layout }
 import ./requests { Answer, Failure, Sender, max_attempts }
 import ./state { State }
@@ -76,36 +75,13 @@ fn Registry.ask_for_numbers(edit self, subject: Str) -> Answer<List<VersionNumbe
   @get<List<VersionNumber>>("/subjects/{subject}/versions")
 }
 
-pub fn Registry.layout(edit self, subject: Str, number: Int, edit known: KnownVersions) -> Layout? {
-  claim if succeeds and result is none { ended_with_404() and Sender.get.calls.size == 1 }
-  claim if succeeds { Sender.get never failed }
-  claim if is_locked_out() { fails Stopped(_) }
-  claim was_said_deleted(subject) == (fails SubjectDeleted(_))
-
-  claim before Registry.fetch_version(_, name, asked, _) { name == subject and asked == number }
-  claim never uses KnownVersions.add except [Registry.fetch_version]
-
-  stored = known.get(number) else try @fetch_version(subject, number, edit known)
-  check_is_avro(stored)
-  var seen = Set<VersionId>()
-  imports = @imports_of(subject, stored, edit seen)
-  avro.parse(stored.schema, imports) catch e {
-    fail Unreadable { reason: "invalid Avro: {e.reason}" }
-  }
-}
-
 // Asks for just this version, and doesn't read its schema or follow its references.
-pub fn Registry.fetch_version(
-  edit self,
-  subject: Str,
-  number: Int,
-  edit known: KnownVersions,
-) -> StoredSchema? {
-  // **Only what the registry sent for this very version becomes known.**
-  claim before KnownVersions.add(_, added) {
-    added.version == number
+pub fn Registry.version(edit self, subject: Str, number: Int) -> StoredSchema? {
+  // **It's what the registry sent for this very version.**
+  claim if succeeds and result is some(stored) {
+    stored.version == number
       and last Registry.stored_schema(_, subject, number) returned :found(sent)
-      and sent == added
+      and sent == stored
   }
 
   claim if is_locked_out() { fails Stopped(_) }
@@ -115,17 +91,24 @@ pub fn Registry.fetch_version(
   }
 
   match take answer {
-    :found(sent) => {
-      known.add(sent)
-      sent
-    }
+    :found(stored) => stored
     :missing(:version) => none
     :missing(:subject) => fail SubjectDeleted {}
   }
 }
 
+// Reads a version of `subject`, and fetches its references.
+pub fn Registry.layout_of(edit self, subject: Str, stored: StoredSchema) -> Layout {
+  check_is_avro(stored)
+  var seen = Set<VersionId>()
+  imports = @imports_of(subject, stored, edit seen)
+  avro.parse(stored.schema, imports) catch e {
+    fail Unreadable { reason: "invalid Avro: {e.reason}" }
+  }
+}
+
 // **A failed request never passes for a deletion.**
-spec fn ended_with_404() -> Bool {
+pub spec fn ended_with_404() -> Bool {
   last Sender.get returned :missing(_) and Sender.get never failed
 }
 
