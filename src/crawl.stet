@@ -10,6 +10,7 @@ import ./listing { Listing }
 import ./registry { Registry, SubjectDeleted, Unreadable }
 import ./report { Entry, ExitCode, Report }
 import ./requests
+import ./selection { Selection }
 import ./state
 import ./stopped { Stopped }
 
@@ -84,6 +85,7 @@ fn check_all(edit source: Registry, edit findings: Report, last_pairs: PairCount
   }
 
   subjects = list.subjects()
+  prove has_gap(findings.entries) or not subjects.is_empty()
   for at, subject in subjects {
     invariant not registry.is_locked_out()
     invariant has_printed(old findings, findings)
@@ -118,6 +120,7 @@ fn read_pages(edit source: Registry, edit list: Listing) {
     last Listing.add_page returned :complete and Registry.subjects_from never failed
   }
 
+  claim if succeeds { list.has_names() }
   claim if registry.is_locked_out() { fails Stopped(_) }
   claim if succeeds {
     Listing.add_page.calls.size == Registry.subjects_from.calls.size
@@ -181,14 +184,17 @@ fn check_subject(
 
   numbers = source.version_numbers(subject) catch SubjectDeleted(_) { return }
   var known = known_versions.load(source.state.versions_file(subject), numbers)
-  outcome = Outcome.checked(
-    fetch_history(edit source, subject, numbers, last_pairs, edit known)
-  ) catch e {
+  outcome = {
+    versions = fetch_history(edit source, subject, numbers, last_pairs, edit known)
+    Outcome.checked(versions)
+  } catch e {
     match e {
       SubjectDeleted(_) => :deleted
       Stopped(stop) => :stopped(stop)
     }
   }
+
+  prove if registry.is_locked_out() { outcome is :stopped(_) }
 
   // What was fetched is saved however that ended. The report gives only the first reason to stop.
   known.save(last_pairs) catch unsaved {
@@ -263,75 +269,28 @@ fn fetch_history(
 
   claim if registry.is_locked_out() { fails Stopped(_) }
 
-  numbers = history.in_order(listed)
-  var versions = History.new()
+  var selection = Selection.new(listed, last_pairs), versions = History.new()
 
   // A lone version is in no pair, so it isn't worth a request.
-  if numbers.size <= 1 { return versions }
+  if selection.wanted_pairs == 0 { return versions }
 
-  wanted_pairs = last_pairs else numbers.size - 1
-  var first = max(numbers.size - 1 - wanted_pairs, 0)
-  recent = numbers[first..]
-
-  for i, number in recent {
+  while selection.next(versions.pairs.size) is some(number) {
     invariant not registry.is_locked_out() and not registry.was_said_deleted(subject)
     invariant known.is_recheck_true(subject)
-    invariant if versions.latest is some(latest) {
-      every later in recent[i..] { latest.number < later }
+    invariant holds_chosen(versions, subject, selection)
+    invariant is_within(versions, selection)
+    invariant every other in listed {
+      selection.has_reached(other) or KnownVersions.layout(_, _, _, other) never called
     }
-
-    invariant every done in recent[..i] { versions.has(done) or was_read(subject, done, none) }
-
-    // Nothing enters the history but what was fetched.
-    invariant every version in versions.versions {
-      listed.has(version.number) and was_read(subject, version.number, version.schema)
-    }
-
-    invariant versions.versions.size <= i
-    invariant every version in versions.versions { numbers[first] <= version.number }
-    invariant every older in numbers[..first] { KnownVersions.layout(_, _, _, older) never called }
-    invariant if versions.versions.size == i and i > 0 { versions.has(numbers[first]) }
 
     schema = known.schema(edit source, subject, number) else continue
-    versions.add(Version { number, schema })
-  }
-
-  // Older versions take the place of any that have been deleted.
-  while first > 0 and versions.pairs.size < wanted_pairs {
-    invariant 0 <= first < numbers.size and versions.pairs.size <= wanted_pairs
-    invariant not registry.is_locked_out() and not registry.was_said_deleted(subject)
-    invariant known.is_recheck_true(subject)
-    invariant every version in versions.versions { numbers[first] <= version.number }
-    invariant every older in numbers[..first] { KnownVersions.layout(_, _, _, older) never called }
-    invariant if versions.pairs.size == wanted_pairs { versions.has(numbers[first]) }
-    invariant every done in numbers[first..] { versions.has(done) or was_read(subject, done, none) }
-
-    invariant every version in versions.versions {
-      listed.has(version.number) and was_read(subject, version.number, version.schema)
-    }
-
-    first -= 1
-    schema = known.schema(edit source, subject, numbers[first]) else continue
-    versions.add_older(Version { number: numbers[first], schema })
+    versions.add_at_either_end(Version { number, schema })
   }
 
   // A subject goes with the last of its versions.
   if versions.latest is none { fail SubjectDeleted {} }
-
   known.recheck_if_due(edit source, subject)
 
-  prove every older in listed {
-    every newer in listed {
-      if older < newer
-          and versions.has(older)
-          and versions.has(newer)
-          and not versions.versions.any(version => older < version.number < newer) {
-        versions.pairs.count(pair => pair.older == older and pair.newer == newer) == 1
-      }
-    }
-  } by {
-    history.neighbours_pair_once(versions, older, newer)
-  }
-
+  proof history.neighbours_pair_once(versions, listed)
   versions
 }

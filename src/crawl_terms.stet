@@ -53,6 +53,29 @@ spec fn is_too_old(number: Int, found: History, last_pairs: PairCount?) -> Bool 
     and every version in found.versions { number < version.number }
 }
 
+// The history holds what was read for each version that has been chosen.
+spec fn holds_chosen(found: History, subject: Str, selection: Selection) -> Bool {
+  is_each_there = every number: Int {
+    if selection.has(number) { found.has(number) or was_read(subject, number, none) }
+  }
+
+  is_each_there
+    and every version in found.versions { was_read(subject, version.number, version.schema) }
+}
+
+// The history has only chosen versions, and no more pairs than are wanted. If it has that many, or
+// none of the chosen is missing, it begins with the oldest that was chosen.
+spec fn is_within(found: History, selection: Selection) -> Bool {
+  is_full =
+    found.pairs.size == selection.wanted_pairs or found.versions.size == selection.count() > 0
+  found.versions.size <= selection.count()
+    and found.pairs.size <= selection.wanted_pairs
+    and found.versions.all(version => selection.has(version.number))
+    and if is_full {
+      found.earliest is some(earliest) and not selection.has_reached(earliest.number - 1)
+    }
+}
+
 spec fn has_printed(before: Report, after: Report) -> Bool {
   io.printed() is some(printed) and after.text == before.text + printed
 }

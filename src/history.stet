@@ -71,15 +71,46 @@ pub fn History.add_older(edit self, take version: Version) {
   @earliest = version
 }
 
+pub fn History.add_at_either_end(edit self, take version: Version) {
+  proved require if @earliest is some(earliest) and @latest is some(latest) {
+    version.number < earliest.number or latest.number < version.number
+  }
+
+  claim identical(@versions, old @versions + [version])
+    or identical(@versions, [version] + old @versions)
+
+  if @latest is some(latest) and version.number < latest.number {
+    @add_older(version)
+  } else {
+    @add(version)
+  }
+}
+
 pub spec fn History.has(self, number: Int) -> Bool {
   @versions.any(version => version.number == number)
 }
 
-pub proof fn neighbours_pair_once(history: History, older: Int, newer: Int) {
-  claim if older < newer
-      and history.has(older)
-      and history.has(newer)
-      and not history.versions.any(version => older < version.number < newer) {
+pub proof fn neighbours_pair_once(history: History, numbers: [Int]) {
+  claim every older in numbers {
+    every newer in numbers {
+      if history.are_neighbours(older, newer) {
+        history.pairs.count(pair => pair.older == older and pair.newer == newer) == 1
+      }
+    }
+  } by {
+    paired_once(history, older, newer)
+  }
+}
+
+spec fn History.are_neighbours(self, older: Int, newer: Int) -> Bool {
+  older < newer
+    and @has(older)
+    and @has(newer)
+    and not @versions.any(version => older < version.number < newer)
+}
+
+proof fn paired_once(history: History, older: Int, newer: Int) {
+  claim if history.are_neighbours(older, newer) {
     history.pairs.count(pair => pair.older == older and pair.newer == newer) == 1
   }
 }

@@ -82,6 +82,9 @@ pub fn KnownVersions.schema(
   subject: Str,
   number: Int,
 ) -> Schema? {
+  claim if registry.is_locked_out() { fails Stopped(_) }
+  claim registry.was_said_deleted(subject) == (fails SubjectDeleted(_))
+
   newest = @newest_saved else return @read(edit source, subject, number)
 
   // The recheck comes first, since it decides whether the older ones need a request.
@@ -94,6 +97,8 @@ pub fn KnownVersions.schema(
 // and then nothing has led to the recheck. No pair depends on it, so its schema isn't read.
 pub fn KnownVersions.recheck_if_due(edit self, edit source: Registry, subject: Str) {
   claim before KnownVersions.add(_, added) { was_just_sent(subject, added) }
+  claim if registry.is_locked_out() { fails Stopped(_) }
+  claim registry.was_said_deleted(subject) == (fails SubjectDeleted(_))
 
   (some(newest), :due) = (@newest_saved, @recheck) else return
   sent = source.version(subject, newest) catch Unreadable(_) { return }
@@ -107,9 +112,9 @@ fn KnownVersions.read(edit self, edit source: Registry, subject: Str, number: In
       some(:layout(layout)) => any KnownVersions.layout(_, _, name, asked) returned some(found) {
         name == subject and asked == number and identical(found, layout)
       }
-      some(:unreadable(reason)) => any KnownVersions.layout(_, _, name, asked) failed Unreadable(
-        e
-      ) { name == subject and asked == number and e.reason == reason }
+      some(:unreadable(why)) => any KnownVersions.layout(_, _, name, asked) failed Unreadable(e) {
+        name == subject and asked == number and e.reason == why
+      }
       none => KnownVersions.layout(_, _, subject, number) returned none
     }
   }

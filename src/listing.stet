@@ -36,7 +36,7 @@ pub fn Listing.add_page(edit self, page: [Text]) -> Progress {
   }
 
   // **A list with no subject is never complete,** since empty pages can hide any registry.
-  claim if result is :complete { not @passes.names.is_empty() }
+  claim if result is :complete { @has_names() }
 
   known = @passes.names.size
   is_repeat = page == @previous
@@ -51,8 +51,10 @@ pub fn Listing.add_page(edit self, page: [Text]) -> Progress {
 
   @offset = next_offset
   @previous = page
-  @end.progress(has_names: not @passes.names.is_empty())
+  @end.progress(@has_names())
 }
+
+pub fn Listing.has_names(self) -> Bool { not @passes.names.is_empty() }
 
 pub fn Listing.subjects(self) -> List<Text> {
   // **No subject is listed twice,** whatever the pages held.
@@ -60,6 +62,7 @@ pub fn Listing.subjects(self) -> List<Text> {
 
   // **Every name that was kept is listed,** and no other.
   claim every name: Text { result.has(name) == @passes.names.has(name) }
+  claim result.is_empty() == not @has_names()
 
   @passes.names.keys().sorted()
 }

@@ -53,6 +53,7 @@ pub fn Registry.subjects_from(edit self, offset: Int) -> List<Text> {
 pub fn Registry.version_numbers(edit self, subject: Str) -> List<Int> {
   claim was_said_deleted(subject) == (fails SubjectDeleted(_))
   claim if fails SubjectDeleted(_) { ended_with_404() }
+  claim if is_locked_out() { fails Stopped(_) }
   claim if succeeds {
     not result.is_empty()
       and any Registry.ask_for_numbers(_, _) returned :found(sent) {
