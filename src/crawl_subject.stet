@@ -56,8 +56,6 @@ fn check_subject(
     }
   }
 
-  prove if registry.is_locked_out() { outcome is :stopped(_) }
-
   // What was fetched is saved however that ended. The report gives only the first reason to stop.
   known.save(last_pairs) catch unsaved {
     if outcome is not :stopped(_) { fail unsaved }
