@@ -105,6 +105,8 @@ pub fn State.first_wait(self, period: Duration) -> Duration {
   require period > 0s
   claim if @has_folder() {
     any Clock.now() returned now { result == @activity.wait(now, period) }
+  } else {
+    result == 0s
   }
 
   if @folder is none { return 0s }
