@@ -13,7 +13,7 @@
    something, such as a listed subject whose versions it never saw. Its report says what's missing.
 8. A subject that the registry says is deleted while it's being checked isn't in the report, its
    counts or the exit code. That holds even if it leaves no subject at all, and so exit code 0.
-9. No request is sent during a pause that the registry asked for.
+9. No request is sent during a pause that the registry asked for, even one that can't be read.
 10. Requests never reach the registry faster than its limit. Nor does a connection that opens slowly
     bring two of them closer together than the limit's even spacing.
 11. Runs that share a folder keep to the registry's pauses and its limit as if they were one run.
@@ -50,9 +50,10 @@
 - If references define one type twice, as two versions of one subject do, the pair is `UNDECIDED`.
 
 ### The report
-- Subjects are sorted by name. Control characters in names are replaced.
+- Subjects are sorted by name. Control characters in names are replaced. The summary's numbers are
+  plain digits.
 - Versions are adjacent if no other exists between them, so v1 pairs with v3 once v2 is deleted.
-  A subject or a version that's deleted during the crawl is left out.
+  That goes for a version that's deleted during the crawl too.
 - A subject is deleted once one of its own versions gets a 404 with the error code 40401, even as a
   reference of its own, and nothing more is asked about it. It's also deleted if every listed
   version gets 40402. Any other missing reference makes its pairs `UNDECIDED`.
@@ -67,21 +68,19 @@
   out to be deleted is replaced by the next older one, and an unreadable one isn't. No request is
   spent on checking an older pair, but a reference is followed however old it is.
 - N can be at most 2^63 - 1. The summary gives it even if no pair was left out.
-- All of the summary's numbers are plain digits.
 
 ### Requests
-- `--limit` is required, since the registry doesn't tell its limit. Others who use the key aren't
-  counted toward it.
+- `--per` can be at most 366 days.
 - Requests go one at a time, evenly spaced. Retries count toward the limit.
 - The gap after a request counts from when its connection was open, so a slow reply doesn't add to
   it. If no reply came, it counts from when the request failed.
-- Retry-After is obeyed with any status, however long it is. It may be a number of seconds, several
+- Retry-After is obeyed with any status, up to some 30 years. It may be a number of seconds, several
   joined by commas, an HTTP date in `GMT` or `UTC`, or an ISO 8601 date and time with `Z` or an
   offset. Of several numbers, or several headers, the longest wait counts.
 - A date is measured by both our clock and the registry's, and the longer wait is taken. The
   registry's clock is its Date header, in any of the same forms.
-- Any other Retry-After, even an empty one or a list with one bad item, pauses for five minutes, or
-  one period of the limit if that's longer. A line on standard error quotes it and gives the wait.
+- Any other Retry-After can't be read, even an empty one or a list with one bad item. A line on
+  standard error quotes it and gives the wait.
 - A 429, or a 503 with Retry-After, is tried again for as long as it takes, with waits that double
   from 1 second to 5 minutes, or longer if it asks. A 429 with no Retry-After waits at least one
   whole period of the limit.
@@ -101,12 +100,19 @@
 - If every subject that has been seen is deleted while the list is being read, the crawl may exit
   with 3, whether or not pages overlap. That looks like a registry that sends only copies or empty
   pages.
-- A registry whose pages are all right costs at most four requests for pages that bring no new name.
+- The list is whole once the registry has shown its end twice, with no new name in between. It shows
+  the end by a page that has room for more names but brings no new one, and then an empty page. A
+  copy of the reply before doesn't count as the first of those. So a registry whose pages are all
+  right costs at most four requests that bring no new name.
 - A registry may send fewer names than the 100 that are asked for, so a page has room for more only
   if it's shorter than an earlier one, or holds every name seen and was asked to begin at the last
   of them or later. A page of just one name can show the end even if that name is new.
+- The listing gives up after 30 pages in a row with no new name, if the first three pages are empty,
+  or at a page that can't be read. The report then begins with a `NOT CHECKED` line, and the
+  subjects that were found are checked.
 
 ### The state folder
+- Every run lists the subjects and their versions, and fetches references, afresh.
 - Each version that the registry sends for a pair is saved, even if it isn't valid Avro. A failed
   fetch isn't, and nor is a reply with another version's number.
 - A subject's versions are saved before its part of the report is printed, or when the crawl stops
@@ -125,12 +131,10 @@
   on standard error gives that wait, rounded up to a second. Waits after other errors aren't kept.
 - A run's first request comes at least one of its own periods after the last run's last one. If
   that run may have been killed while sending, the period counts from this run's start.
-- The folder is refused if it was saved for another `REGISTRY_URL`, is in use, or can't be created,
-  read or written. The same goes for any of the crawler's files in it. A `/` at the end of the URL
-  makes no difference.
-- Damaged versions are fetched again, with a line on standard error. A damaged `schema-crawl.state`
-  is refused, since it may have held a pause.
-- If saving fails once the crawl has begun, the crawl stops, as it does for an outage.
+- The folder is refused if it, or any of the crawler's files in it, can't be created, read or
+  written. It's for the `REGISTRY_URL` that it was saved with, whether or not that ends in `/`.
+- Damaged versions are fetched again, with a line on standard error.
+- If saving fails once the crawl has begun, the crawl stops and exits with 3.
 - A run that can't save a pause prints its report, says that it's waiting, and keeps the folder
   until the pause is over. Only then does it exit with 3.
 - The crawler's files are `schema-crawl.state` and `schema-crawl-*.versions`. Others are left alone.
